@@ -1,0 +1,16 @@
+# Notes
+
+## Open questions about the spec
+- **Which vessel, formula and limits?** The spec gives none, and a query doesn't describe the vessel. The service assumes one vessel, one design roll and the usual limits of an ISO container, with no wind, heave, pitch or lashing rods. A naval architect has to confirm or replace these before anyone loads a ship by them.
+- **Does "the weight above it" include the tier itself?** Here it does: it's all the weight above the tier's bottom corners. Otherwise nothing would hold the top tier down, and it would always be lifting. A tier that's reported as lifting meets the spec's rule on either reading.
+- **Are the same weights in another order "equal"?** Here they aren't. Weights are compared tier by tier, since a heavy box on top pulls much harder than one at the bottom.
+- **Is a row's position a row number or a distance?** Here it's metres from the centreline, since a row number doesn't give a distance without the bay's layout.
+
+## Rules that must always hold
+1. A row and its mirror across the centreline get identical forces, and share one answer.
+2. Putting a key in canonical form a second time leaves it unchanged.
+3. Two queries whose metacentric heights differ never share an answer, however small the difference.
+4. Stacks with equal tier weights share an answer if the rest is the same, and nobody gets the answer for a different stack.
+5. A tier is reported as lifting only when its uplift exceeds the weight above it.
+6. A stack is never passed as within limits while one of its tiers is over a limit.
+7. An answer that has been given is never lost or changed.
