@@ -1,0 +1,110 @@
+// These tests run the real server on a simulated network, disk and clock.
+import tasks
+import server/scenarios { Reply, anonymous, power_loss, start }
+
+with scenarios
+
+// Each argument is JSON, so that a test can choose how a number is written.
+fn query(
+  weights: Str = "[24,20,12]",
+  row: Str = "5",
+  height: Str = "7.8",
+  gm: Str = "1.5",
+) -> Text {
+  fields = [
+    "\"tier_weights_t\":{weights}",
+    "\"row_offset_m\":{row}",
+    "\"stack_height_m\":{height}",
+    "\"metacentric_height_m\":{gm}",
+  ]
+
+  "\{{fields.join(",")}}"
+}
+
+fn ask(body: Str) -> Reply { anonymous().post("/answers", body) }
+
+fn id_for(body: Str) -> Text { ask(body).text_at("id") }
+
+test "mirrored rows and equal tier weights share one answer" {
+  scenarios.run(main, () => {
+    port_side = ask(query(row: "-5"))
+    expect port_side.status() == 200
+    expect ask(query(row: "5")).body == port_side.body
+    expect ask(query(weights: "[24.0,2e1,12.000]")).body == port_side.body
+  })
+}
+
+test "any other difference gets an answer of its own" {
+  scenarios.run(main, () => {
+    ids = [
+      id_for(query()),
+      id_for(query(gm: "1.50000000000000001")),
+      id_for(query(gm: "1.49999999999999999")),
+      id_for(query(weights: "[12,20,24]")),
+      id_for(query(weights: "[24,20,12.001]")),
+      id_for(query(weights: "[24,20,12,12]")),
+      id_for(query(row: "-5.001")),
+      id_for(query(height: "7.801")),
+    ]
+
+    expect Set.of(ids).size == ids.size
+  })
+}
+
+test "a reused idempotency key doesn't bring back another query's answer" {
+  scenarios.run(main, () => {
+    planner = anonymous().with_header("idempotency-key", "plan-1")
+    first = planner.post("/answers", query())
+    expect planner.post("/answers", query(gm: "1.6")).text_at("id") != first.text_at("id")
+  })
+}
+
+test "a number that's out of range or too fine is refused, and never rounded" {
+  scenarios.run(main, () => {
+    bad_queries = [
+      ("tier_weights_t", query(weights: "[]")),
+      ("tier_weights_t", query(weights: "[{"1,".repeat(100)}1]")),
+      ("tier_weights_t[1]", query(weights: "[20,0]")),
+      ("tier_weights_t[0]", query(weights: "[24000]")),
+      ("tier_weights_t[0]", query(weights: "[20.0001]")),
+      ("row_offset_m", query(row: "-100.001")),
+      ("stack_height_m", query(height: "0")),
+      ("metacentric_height_m", query(gm: "0")),
+      ("metacentric_height_m", query(gm: "-0.5")),
+      ("metacentric_height_m", query(gm: "1e400")),
+      ("metacentric_height_m", query(gm: "null")),
+      ("metacentric_height_m", query(gm: "1.500000000000000001")),
+    ]
+
+    for (field, body) in bad_queries {
+      reply = ask(body)
+      expect reply.status() == 400 and reply.text_at("field") == field
+    }
+  })
+}
+
+test "an answer outlasts a power failure" {
+  scenarios.run(main, () => {
+    first = ask(query())
+    power_loss()
+    start([])
+    expect id_for(query(row: "-5")) == first.text_at("id")
+  })
+}
+
+test "planners who ask at the same time share an answer only if their keys match" {
+  scenarios.run(main, () => {
+    queries = [query(), query(row: "-5"), query(gm: "1.50000000000000001")]
+    ids = simulate(only: [], () => tasks.map_index(3, i => id_for(queries[i])))
+    expect ids[0] == ids[1] and ids[0] != ids[2]
+  })
+}
+
+test "whatever fails, an answer that was given is given again" {
+  scenarios.run(main, () => {
+    first = simulate(() => ask(query()))
+    again = ask(query())
+    expect again.status() == 200
+    if first.end is :status(200) { expect again.body == first.body }
+  })
+}

@@ -1,0 +1,62 @@
+// A query about one stack, and the canonical key that its answer is filed under.
+//
+// Every number is an exact decimal. So 20, 20.0 and 2e1 are one weight, there's no negative zero,
+// and two metacentric heights that a float would round together stay apart.
+import json { Json }
+
+pub type Tonnes = Decimal(3)
+pub type Metres = Decimal(3)
+
+// The upper limits are far beyond any ship's. They keep rows small, and catch a wrong unit.
+pub type TierWeight = Tonnes where 0 < it <= 1_000
+pub type TierWeights = List<TierWeight> where 1 <= it.size <= 100, "must have 1 to 100 tiers"
+pub type RowOffset = Metres where -100 <= it <= 100
+pub type StackHeight = Metres where 0 < it <= 1_000
+
+// 17 places hold any double from 0.1 up, in its shortest form. A finer number is refused.
+pub type MetacentricHeight = Decimal(17) where 0 < it <= 90
+
+pub data Query is Json {
+  tier_weights_t: TierWeights,  // from the bottom tier up
+  row_offset_m: RowOffset,      // from the centreline, and negative to port
+  stack_height_m: StackHeight,
+  metacentric_height_m: MetacentricHeight,
+}
+
+// A query in canonical form, which has its row on the starboard side.
+pub type Key = Query where it.row_offset_m >= 0
+
+pub fn Query.canonical(self) -> Key { Query { ..self, row_offset_m: @row_offset_m.abs() } }
+
+// Returns the text that this query's answer is filed under. It's the whole key and not a hash, so
+// two different keys can't collide.
+pub fn Query.key_text(self) -> Text { json.encode(@canonical()) }
+
+// Whether two queries are about the same stack on the same vessel, in one row or in mirrored rows.
+pub spec fn is_same_or_mirrored(a: Query, b: Query) -> Bool {
+  a.tier_weights_t == b.tier_weights_t
+    and a.stack_height_m == b.stack_height_m
+    and a.metacentric_height_m == b.metacentric_height_m
+    and (a.row_offset_m == b.row_offset_m or a.row_offset_m == -b.row_offset_m)
+}
+
+pub proof fn canonical_form_is_stable(query: Query) {
+  claim query.canonical().canonical() == query.canonical()
+}
+
+pub proof fn only_the_same_stack_shares_a_key(a: Query, b: Query) {
+  claim (a.canonical() == b.canonical()) == is_same_or_mirrored(a, b)
+  claim if is_same_or_mirrored(a, b) { a.key_text() == b.key_text() }
+
+  // A key's text reads back as that key, which is why no other key can have the same text.
+  claim if a.key_text() == b.key_text() {
+    json.try_decode<Query>(a.key_text()) == a.canonical() and is_same_or_mirrored(a, b)
+  }
+}
+
+pub proof fn metacentric_heights_never_share_a_key(a: Query, b: Query) {
+  require a.metacentric_height_m != b.metacentric_height_m
+
+  claim a.canonical() != b.canonical()
+  claim json.try_decode<Query>(a.key_text()) == a.canonical() and a.key_text() != b.key_text()
+}
