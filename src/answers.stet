@@ -2,6 +2,7 @@
 import server/http { Anyone, NoLimit, Request }
 import server/rules
 import server/verbs { Verbs }
+import ./forces
 import ./stack { Query }
 import ./state { database, Answer }
 
@@ -11,5 +12,11 @@ pub fn add_routes(edit router: http.Router<()>) { router.write("POST /answers", 
 fn ask(_: Anyone<NoLimit>, request: Request, query: Query) -> Answer {
   key = query.canonical()
   if database.read(request, state => state.answer_for(key)) is some(filed) { return filed }
-  database.change(rules.no_caller(), (state, tx) => state.file(Answer { id: tx.new_id(), key }))
+
+  tiers = forces.tier_forces(key)
+  database.change(rules.no_caller(), (state, tx) => state.file(Answer {
+    id: tx.new_id(),
+    key,
+    tiers,
+  }))
 }

@@ -25,6 +25,16 @@ fn ask(body: Str) -> Reply { anonymous().post("/answers", body) }
 
 fn id_for(body: Str) -> Text { ask(body).text_at("id") }
 
+test "an answer has the forces at each tier, from the bottom up" {
+  scenarios.run(main, () => {
+    reply = ask(query())
+    expect reply.int_at("tiers.size") == 3
+    expect reply.json_at("tiers.0")
+      == `{"racking_kn":88.969,"uplift_kn":719.252,"weight_above_kn":549.360}`
+    expect reply.json_at("tiers.2.weight_above_kn") == "117.720"
+  })
+}
+
 test "mirrored rows and equal tier weights share one answer" {
   scenarios.run(main, () => {
     port_side = ask(query(row: "-5"))
