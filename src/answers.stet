@@ -2,7 +2,7 @@
 import server/http { Anyone, NoLimit, Request }
 import server/rules
 import server/verbs { Verbs }
-import ./forces
+import ./lashing
 import ./stack { Query }
 import ./state { database, Answer }
 
@@ -13,10 +13,10 @@ fn ask(_: Anyone<NoLimit>, request: Request, query: Query) -> Answer {
   key = query.canonical()
   if database.read(request, state => state.answer_for(key)) is some(filed) { return filed }
 
-  tiers = forces.tier_forces(key)
+  assessment = lashing.assess(key)
   database.change(rules.no_caller(), (state, tx) => state.file(Answer {
     id: tx.new_id(),
     key,
-    tiers,
+    assessment,
   }))
 }

@@ -2,7 +2,6 @@
 //
 // The vessel rolls both ways, and the worse way for a stack is the one that raises its row. So only
 // the row's distance from the centreline matters, and that's all that a key has.
-import json { Json }
 import ./stack { Key, Query, Tonnes, is_same_or_mirrored }
 
 type Acceleration = Decimal(2)  // m/s²
@@ -17,7 +16,7 @@ const corner_spacing_m = 2.259  // across an ISO container's end
 
 pub type Kilonewtons = Decimal(3)
 
-pub data TierForces is Json {
+pub data TierForces {
   racking_kn: Kilonewtons,  // across the top of each of the tier's two end frames
   uplift_kn: Kilonewtons,  // the upward force that would unseat the tier just as the roll does
   weight_above_kn: Kilonewtons,  // all that's above the tier's bottom corners, including itself

@@ -28,10 +28,18 @@ fn id_for(body: Str) -> Text { ask(body).text_at("id") }
 test "an answer has the forces at each tier, from the bottom up" {
   scenarios.run(main, () => {
     reply = ask(query())
-    expect reply.int_at("tiers.size") == 3
-    expect reply.json_at("tiers.0")
-      == `{"racking_kn":88.969,"uplift_kn":719.252,"weight_above_kn":549.360}`
-    expect reply.json_at("tiers.2.weight_above_kn") == "117.720"
+    expect reply.int_at("assessment.tiers.size") == 3
+    expect reply.json_at("assessment.tiers.0")
+      == `{"racking_kn":88.969,"uplift_kn":719.252,"weight_above_kn":549.360,"corner_pull_kn":42.473,`
+        + `"lifting":true,"racking_limit_exceeded":false,"corner_pull_limit_exceeded":false}`
+    expect reply.json_at("assessment.tiers.2.weight_above_kn") == "117.720"
+  })
+}
+
+test "an answer says whether any limit is exceeded" {
+  scenarios.run(main, () => {
+    expect ask(query()).json_at("assessment.limit_exceeded") == "false"
+    expect ask(query(weights: "[30,30,30]")).json_at("assessment.limit_exceeded") == "true"
   })
 }
 

@@ -2,10 +2,10 @@
 import json { Json }
 import server/saved_state { Tx }
 import server/store
-import ./forces { TierForces }
+import ./lashing { Assessment }
 import ./stack { Key }
 
-pub data Answer is Json { id: Text, key: Key, tiers: List<TierForces> }
+pub data Answer is Json { id: Text, key: Key, assessment: Assessment }
 
 // Each new metacentric height adds answers and none is removed, so the table is on disk.
 pub type State {

@@ -1,9 +1,10 @@
 // These break each rule in `State.rules` on purpose, so that it's noticed if one is weakened.
+import ./lashing
 import ./stack { MetacentricHeight, Query }
 
 fn sample_answer(id: Str, metacentric_height_m: MetacentricHeight = 1.5) -> Answer {
   query = Query { tier_weights_t: [20], row_offset_m: 5, stack_height_m: 2.6, metacentric_height_m }
-  Answer { id, key: query.canonical(), tiers: [] }
+  Answer { id, key: query.canonical(), assessment: lashing.assess(query.canonical()) }
 }
 
 // Returns whether the rules allow `change` to a state that has the answer "first".

@@ -1,0 +1,71 @@
+// Judges a stack's forces against the lashing limits.
+//
+// Each verdict is drawn from the rounded figures beside it, so a planner can check it by eye.
+import json { Json }
+import server/store
+import ./forces { Kilonewtons, TierForces, tier_forces }
+import ./stack { Key }
+
+// The usual working limits for an ISO container's end frame, and for a twistlock in tension.
+const racking_limit: Kilonewtons = 150
+const corner_pull_limit: Kilonewtons = 250
+
+pub type Tier {
+  pub readonly racking_kn: Kilonewtons,
+  pub readonly uplift_kn: Kilonewtons,
+  pub readonly weight_above_kn: Kilonewtons,
+  pub readonly corner_pull_kn: Kilonewtons,  // on each of the two twistlocks on the raised side
+  pub readonly lifting: Bool,
+  pub readonly racking_limit_exceeded: Bool,
+  pub readonly corner_pull_limit_exceeded: Bool,
+}
+  claim @lifting == (@uplift_kn > @weight_above_kn)
+
+pub type Assessment { pub readonly limit_exceeded: Bool, pub readonly tiers: List<Tier> }
+  claim @limit_exceeded
+    == @tiers.any(tier => tier.racking_limit_exceeded or tier.corner_pull_limit_exceeded)
+
+pub Assessment is Json, store.Row
+pub Tier is Json, store.Row
+
+fn judge(forces: TierForces) -> Tier {
+  claim result.racking_kn == forces.racking_kn and result.uplift_kn == forces.uplift_kn
+  claim result.weight_above_kn == forces.weight_above_kn
+  claim result.racking_limit_exceeded == (result.racking_kn > 150)
+  claim result.corner_pull_limit_exceeded == (result.corner_pull_kn > 250)
+  claim (result.corner_pull_kn > 0) == result.lifting
+
+  TierForces { racking_kn, uplift_kn, weight_above_kn } = forces
+  lifting = uplift_kn > weight_above_kn
+
+  // The uplift is stated for the whole tier, so each corner's share of the excess is a quarter.
+  corner_pull_kn: Kilonewtons = if lifting { (uplift_kn - weight_above_kn).div(4, :up) } else { 0 }
+
+  Tier {
+    racking_kn,
+    uplift_kn,
+    weight_above_kn,
+    corner_pull_kn,
+    lifting,
+    racking_limit_exceeded: racking_kn > racking_limit,
+    corner_pull_limit_exceeded: corner_pull_kn > corner_pull_limit,
+  }
+}
+
+pub fn assess(key: Key) -> Assessment {
+  claim result.tiers.size == key.tier_weights_t.size
+
+  // A stack passes just when no end frame takes over 150 kN, and no corner over 250 kN.
+  claim result.limit_exceeded == result.tiers.any(
+    tier => tier.racking_kn > 150 or tier.uplift_kn - tier.weight_above_kn > 1_000
+  )
+
+  // Nothing is said to lift while the tiers from it up outweigh its uplift. A kilogram is 9.81 N.
+  claim every at, tier in result.tiers {
+    tier.lifting == (tier.uplift_kn.units * 100 > key.tier_weights_t[at..].sum().units * 981)
+  }
+
+  tiers = tier_forces(key).map(judge)
+  limit_exceeded = tiers.any(tier => tier.racking_limit_exceeded or tier.corner_pull_limit_exceeded)
+  Assessment { limit_exceeded, tiers }
+}
