@@ -1,10 +1,24 @@
 // The routes that answer a planner's queries.
+import settings
+import server/cached
 import server/http { Anyone, NoLimit, Request }
 import server/rules
 import server/verbs { Verbs }
-import ./lashing
-import ./stack { Query }
+import ./lashing { Assessment }
+import ./stack { Key, Query }
 import ./state { database, Answer }
+
+// A plan's repeated stacks tend to arrive together, before the first of their answers is on file.
+// The cache has them share one computation. After that the store has it, so entries can be brief.
+pub data Assessor {}
+
+pub Assessor is cached.Source {
+  name = "assessments"
+  ttl = 1m
+  fn answer(self, key: Key) -> Assessment { lashing.assess(key) }
+}
+
+pub type Assessments = cached.Cache<Assessor>
 
 pub fn add_routes(edit router: http.Router<()>) { router.write("POST /answers", ask) }
 
@@ -13,10 +27,8 @@ fn ask(_: Anyone<NoLimit>, request: Request, query: Query) -> Answer {
   key = query.canonical()
   if database.read(request, state => state.answer_for(key)) is some(filed) { return filed }
 
-  assessment = lashing.assess(key)
-  database.change(rules.no_caller(), (state, tx) => state.file(Answer {
-    id: tx.new_id(),
-    key,
-    assessment,
-  }))
+  assessment = settings.Given<Assessments>.get().ask(key)
+  database.change(rules.no_caller(), (state, tx) => {
+    state.file(Answer { id: tx.new_id(), key, assessment })
+  })
 }

@@ -5,6 +5,7 @@ import cores
 import settings
 import system
 import server/auth
+import server/cached
 import server/config
 import server/http
 import server/saved_state
@@ -26,7 +27,9 @@ fn main() {
 
   // Check the settings first, since opening the data may upgrade it, and that can't be undone.
   http_config.validate(host)
-  with saved_state.Store = saved_state_disk.open(database) {
+  assessments = cached.new(answers.Assessor {})
+  with saved_state.Store = saved_state_disk.open(database),
+      settings.Given = settings.give(assessments) {
     // Up to four cores serve requests. They share what's provided above, and each has its own
     // copy of anything that's created inside this call.
     cores.each(config.core_count(port), _ => {

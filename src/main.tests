@@ -1,6 +1,6 @@
 // These tests run the real server on a simulated network, disk and clock.
 import tasks
-import server/scenarios { Reply, anonymous, power_loss, start }
+import server/scenarios { Reply, anonymous, becomes_true, power_loss, set_disk_fault, start }
 
 with scenarios
 
@@ -115,6 +115,20 @@ test "planners who ask at the same time share an answer only if their keys match
     queries = [query(), query(row: "-5"), query(gm: "1.50000000000000001")]
     ids = simulate(only: [], () => tasks.map_index(3, i => id_for(queries[i])))
     expect ids[0] == ids[1] and ids[0] != ids[2]
+  })
+}
+
+test "while the disk is full, filed answers are still given, and new ones are refused" {
+  scenarios.run(main, () => {
+    first = ask(query())
+    set_disk_fault(:full)
+    expect ask(query(gm: "3")).status() == 507
+    expect ask(query(row: "-5")).body == first.body
+
+    // By now the refused query's assessment is in the cache, and it's filed from there.
+    set_disk_fault(:ok)
+    expect becomes_true(30s, () => ask(query(gm: "3")).status() == 200)
+    expect ask(query(gm: "3")).json_at("assessment") != first.json_at("assessment")
   })
 }
 
