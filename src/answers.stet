@@ -1,4 +1,5 @@
 // The routes that answer a planner's queries.
+import error
 import settings
 import server/cached
 import server/http { Anyone, NoLimit, Request }
@@ -20,7 +21,10 @@ pub Assessor is cached.Source {
 
 pub type Assessments = cached.Cache<Assessor>
 
-pub fn add_routes(edit router: http.Router<()>) { router.write("POST /answers", ask) }
+pub fn add_routes(edit router: http.Router<()>) {
+  router.write("POST /answers", ask)
+  router.read("GET /answers/:id", show)
+}
 
 // A query that's sent twice finds its own answer on file, so this needs no idempotency key.
 fn ask(_: Anyone<NoLimit>, request: Request, query: Query) -> Answer {
@@ -31,4 +35,8 @@ fn ask(_: Anyone<NoLimit>, request: Request, query: Query) -> Answer {
   database.change(rules.no_caller(), (state, tx) => {
     state.file(Answer { id: tx.new_id(), key, assessment })
   })
+}
+
+fn show(_: Anyone, request: Request, id: Str) -> Answer {
+  error.found(database.read(request, state => state.answer_with_id(id)))
 }

@@ -101,11 +101,25 @@ test "a number that's out of range or too fine is refused, and never rounded" {
   })
 }
 
+test "an answer can be fetched by its id" {
+  scenarios.run(main, () => {
+    replies = [ask(query()), ask(query(gm: "3"))]
+    for reply in replies {
+      expect anonymous().get("/answers/{reply.text_at("id")}").body == reply.body
+    }
+
+    expect anonymous().get("/answers/unknown").status() == 404
+    expect anonymous().get("/answers/{"0".repeat(4_000)}").status() == 404
+    expect anonymous().get("/answers/{"0".repeat(9_000)}").status() == 414
+  })
+}
+
 test "an answer outlasts a power failure" {
   scenarios.run(main, () => {
     first = ask(query())
     power_loss()
     start([])
+    expect anonymous().get("/answers/{first.text_at("id")}").body == first.body
     expect id_for(query(row: "-5")) == first.text_at("id")
   })
 }

@@ -9,14 +9,26 @@ pub data Answer is Json { id: Text, key: Key, assessment: Assessment }
 
 // Each new metacentric height adds answers and none is removed, so the table is on disk.
 pub type State {
-  pub answers: store.Table<Text, Answer, store.OnDisk> = store.Table(),  // by the key's text
+  // by key text
+  pub answers: store.Table<Text, Answer, store.OnDisk, AnswerIndexes> = store.Table(),
 }
 
 pub State is store.Tables
 
+pub data AnswerIndexes { id: store.Index<Text> }
+
+AnswerIndexes is store.Indexes<Text, Answer> {
+  fn add_keys(edit self, _key_text: Text, answer: Answer) { @id.add_unique(answer.id) }
+}
+
 pub const database = saved_state.Database<State>.new()
 
 pub fn State.answer_for(self, key: Key) -> Answer? { @answers.get(key.key_text()) }
+
+pub fn State.answer_with_id(self, id: Str) -> Answer? {
+  (_, answer) = try @answers.find(it => it.id, id)
+  answer
+}
 
 // Files `answer` unless its key already has one, and returns the one that's on file.
 pub fn State.file(edit self, take answer: Answer) -> Answer {
