@@ -5,7 +5,7 @@ import server/cached
 import server/http { Anyone, NoLimit, Request }
 import server/rules
 import server/verbs { Verbs }
-import ./lashing { Assessment }
+import ./lashing { Assessment, model_version }
 import ./stack { Key, Query }
 import ./state { database, Answer }
 
@@ -33,7 +33,7 @@ fn ask(_: Anyone<NoLimit>, request: Request, query: Query) -> Answer {
 
   assessment = settings.Given<Assessments>.get().ask(key)
   database.change(rules.no_caller(), (state, tx) => {
-    state.file(Answer { id: tx.new_id(), key, assessment })
+    state.file(Answer { id: tx.new_id(), model_version, key, assessment })
   })
 }
 

@@ -6,6 +6,10 @@ import server/store
 import ./forces { Kilonewtons, TierForces, tier_forces }
 import ./stack { Key }
 
+// Answers are filed for good. So add 1 to this whenever a formula, a constant or a limit changes,
+// here or in forces.stet, or stacks that were asked about before would keep their old verdicts.
+pub const model_version = 1
+
 // The usual working limits for an ISO container's end frame, and for a twistlock in tension.
 const racking_limit: Kilonewtons = 150
 const corner_pull_limit: Kilonewtons = 250

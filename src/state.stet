@@ -2,38 +2,44 @@
 import json { Json }
 import server/saved_state { Tx }
 import server/store
-import ./lashing { Assessment }
+import ./lashing { Assessment, model_version }
 import ./stack { Key }
 
-pub data Answer is Json { id: Text, key: Key, assessment: Assessment }
+pub data Answer is Json { id: Text, model_version: Int, key: Key, assessment: Assessment }
+
+// Where an answer is filed, which is under its model's version and its key's text.
+type Slot = (Int, Text)
+
+fn Answer.slot(self) -> Slot { (@model_version, @key.key_text()) }
 
 // Each new metacentric height adds answers and none is removed, so the table is on disk.
 pub type State {
   // by key text
-  pub answers: store.Table<Text, Answer, store.OnDisk, AnswerIndexes> = store.Table(),
+  pub answers: store.Table<Slot, Answer, store.OnDisk, AnswerIndexes> = store.Table(),
 }
 
 pub State is store.Tables
 
 pub data AnswerIndexes { id: store.Index<Text> }
 
-AnswerIndexes is store.Indexes<Text, Answer> {
-  fn add_keys(edit self, _key_text: Text, answer: Answer) { @id.add_unique(answer.id) }
+AnswerIndexes is store.Indexes<Slot, Answer> {
+  fn add_keys(edit self, _slot: Slot, answer: Answer) { @id.add_unique(answer.id) }
 }
 
 pub const database = saved_state.Database<State>.new()
 
-pub fn State.answer_for(self, key: Key) -> Answer? { @answers.get(key.key_text()) }
+// An answer from another version of the model is never reused, though its id still finds it.
+pub fn State.answer_for(self, key: Key) -> Answer? { @answers.get((model_version, key.key_text())) }
 
 pub fn State.answer_with_id(self, id: Str) -> Answer? {
   (_, answer) = try @answers.find(it => it.id, id)
   answer
 }
 
-// Files `answer` unless its key already has one, and returns the one that's on file.
+// Files `answer` unless its slot is taken, and returns the one that's on file.
 pub fn State.file(edit self, take answer: Answer) -> Answer {
-  if @answer_for(answer.key) is some(earlier) { return earlier }
-  @answers.insert(answer.key.key_text(), answer)
+  if @answers.get(answer.slot()) is some(earlier) { return earlier }
+  @answers.insert(answer.slot(), answer)
   answer
 }
 
@@ -46,9 +52,9 @@ pub State is saved_state.Stored {
     kept_answers = tx.keeps_rule("a filed answer is never changed or removed", none_changed)
     proved require kept_answers
 
-    under_own_key = answers.all_changes(before.answers, (key_text, _, filed) => {
+    under_own_key = answers.all_changes(before.answers, (slot, _, filed) => {
       answer = filed else return true
-      key_text == answer.key.key_text()
+      slot == answer.slot()
     })
 
     kept_keys = tx.keeps_rule("an answer is filed under its own key", under_own_key)

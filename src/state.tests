@@ -4,7 +4,12 @@ import ./stack { MetacentricHeight, Query }
 
 fn sample_answer(id: Str, metacentric_height_m: MetacentricHeight = 1.5) -> Answer {
   query = Query { tier_weights_t: [20], row_offset_m: 5, stack_height_m: 2.6, metacentric_height_m }
-  Answer { id, key: query.canonical(), assessment: lashing.assess(query.canonical()) }
+  Answer {
+    id,
+    model_version,
+    key: query.canonical(),
+    assessment: lashing.assess(query.canonical()),
+  }
 }
 
 // Returns whether the rules allow `change` to a state that has the answer "first".
@@ -18,16 +23,16 @@ fn is_allowed(change: fn(edit State)) -> Bool {
 }
 
 test "a filed answer is never changed or removed" {
-  key_text = sample_answer("first").key.key_text()
-  expect not is_allowed(state => state.answers.put(key_text, sample_answer("second")))
-  expect not is_allowed(state => state.answers.remove(key_text))
+  slot = sample_answer("first").slot()
+  expect not is_allowed(state => state.answers.put(slot, sample_answer("second")))
+  expect not is_allowed(state => state.answers.remove(slot))
 }
 
 test "an answer is filed under its own key" {
   answer = sample_answer("second", 2)
-  other_key_text = sample_answer("third", 3).key.key_text()
-  expect is_allowed(state => state.answers.put(answer.key.key_text(), answer))
-  expect not is_allowed(state => state.answers.put(other_key_text, answer))
+  other_slot = sample_answer("third", 3).slot()
+  expect is_allowed(state => state.answers.put(answer.slot(), answer))
+  expect not is_allowed(state => state.answers.put(other_slot, answer))
 }
 
 test "the first answer for a key is the one that stays" {
@@ -35,4 +40,15 @@ test "the first answer for a key is the one that stays" {
   expect state.file(sample_answer("first")).id == "first"
   expect state.file(sample_answer("second")).id == "first"
   expect state.file(sample_answer("third", 2)).id == "third"
+}
+
+test "an answer from an older model is kept, but isn't given for a new query" {
+  var state = State {}
+  outdated = Answer { ..sample_answer("outdated"), model_version: model_version - 1 }
+  _ = state.file(outdated)
+  expect state.answer_for(outdated.key) is none
+
+  current = state.file(sample_answer("current"))
+  expect current.id == "current" and state.answer_for(outdated.key) == current
+  expect state.answer_with_id("outdated") == outdated
 }
