@@ -1,0 +1,81 @@
+#!/usr/bin/env python3
+"""Sends the built server a large ship's loading plan and the largest query, and then kills it."""
+import contextlib
+import json
+import os
+import subprocess
+import time
+import urllib.error
+import urllib.request
+from concurrent.futures import ThreadPoolExecutor
+
+opener = urllib.request.build_opener(urllib.request.ProxyHandler({}))
+
+
+def call(path, body=None):
+    data = None if body is None else json.dumps(body).encode()
+    request = urllib.request.Request(
+        os.environ["URL"] + path, data, {"content-type": "application/json"}
+    )
+    with opener.open(request, timeout=30) as response:
+        return response.read()
+
+
+def ask(weights, row, height, gm):
+    query = {
+        "tier_weights_t": weights,
+        "row_offset_m": row,
+        "stack_height_m": height,
+        "metacentric_height_m": gm,
+    }
+    return json.loads(call("/answers", query))
+
+
+def wait_until_ready():
+    for _ in range(300):
+        try:
+            return call("/healthz")
+        except (urllib.error.URLError, ConnectionError):
+            time.sleep(0.1)
+    raise SystemExit("the server didn't start")
+
+
+@contextlib.contextmanager
+def server():
+    process = subprocess.Popen([os.environ["PROGRAM"]])
+    try:
+        wait_until_ready()
+        yield
+    finally:
+        process.kill()
+        process.wait()
+
+
+# 48 bays of 24 rows are loaded in four patterns, and tried at two adjacent doubles for the height.
+patterns = [(24, 20, 12), (12, 20, 24), (28.5, 22, 18, 9, 4), (4,) * 10]
+plan = [
+    (patterns[bay % 4], (row - 11.5) * 2.5, len(patterns[bay % 4]) * 2.5, gm)
+    for gm in (1.5, 1.5000000000000002)
+    for row in range(24)
+    for bay in range(48)
+]
+
+with server():
+    with ThreadPoolExecutor(16) as pool:
+        answers = list(pool.map(lambda stack: ask(*stack), plan))
+
+    by_stack = {}
+    for (weights, row, height, gm), answer in zip(plan, answers):
+        assert list(answer["key"].values()) == [list(weights), abs(row), height, gm], answer
+        assert by_stack.setdefault((weights, abs(row), gm), answer) == answer, answer
+    assert len({answer["id"] for answer in answers}) == len(by_stack) == 4 * 12 * 2
+
+    largest = ask([1000] * 100, -100, 1000, 90)
+    assert len(largest["assessment"]["tiers"]) == 100
+    assert largest["assessment"]["tiers"][0]["weight_above_kn"] == 981_000
+    assert largest["assessment"]["limit_exceeded"]
+
+with server():
+    for answer in [*by_stack.values(), largest]:
+        assert json.loads(call("/answers/" + answer["id"])) == answer, answer
+    assert ask([1000] * 100, 100, 1000, 90) == largest
