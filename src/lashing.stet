@@ -60,6 +60,10 @@ pub fn assess(key: Key) -> Assessment {
   claim result.tiers.size == key.tier_weights_t.size
 
   // A stack passes just when no end frame takes over 150 kN, and no corner over 250 kN.
+  claim result.limit_exceeded
+    == result.tiers.any(tier => tier.racking_kn > 150 or tier.corner_pull_kn > 250)
+
+  // The same holds without the rounded corner pull, since the excess is shared by four corners.
   claim result.limit_exceeded == result.tiers.any(
     tier => tier.racking_kn > 150 or tier.uplift_kn - tier.weight_above_kn > 1_000
   )
