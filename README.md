@@ -1,3 +1,73 @@
 # Stack Force Answers
 
-An HTTP service that answers racking and uplift queries for deck stacks, and files each answer under a canonical key.
+An HTTP service that tells a cargo planner whether a stack of containers on deck will rack or lift as the vessel rolls. Each answer is filed under a canonical key, so mirrored rows and equal tier weights share one, and different metacentric heights never do.
+
+**The vessel, the roll and the limits are assumed** (see The model). Have a naval architect confirm them before you load a ship by these answers.
+
+## Running it
+
+    stet build
+    tmp/main
+
+It listens on 127.0.0.1:8080 and saves its answers in data/, where it reserves up to 350 MB. Set `HOST`, `PORT` or `DATA` to change those, and `HOSTS` to the names that it's called by. Nobody signs in, so anyone who can reach it can add and read answers. Keep it on a private network.
+
+## Asking
+
+    curl 127.0.0.1:8080/answers --json '{"tier_weights_t": [24, 20], "row_offset_m": -5, "stack_height_m": 5.2, "metacentric_height_m": 1.5}'
+
+| Field | Meaning | Range | Decimal places |
+|-|-|-|-|
+| `tier_weights_t` | 1 to 100 weights in tonnes, from the bottom tier up | over 0, to 1,000 | 3 |
+| `row_offset_m` | The row's distance from the centreline, negative to port | -100 to 100 | 3 |
+| `stack_height_m` | The height of the whole stack | over 0, to 1,000 | 3 |
+| `metacentric_height_m` | The vessel's GM | over 0, to 90 | 17 |
+
+A number that's out of range, or needs more places, gets a 400 that names its field. It's never rounded. Otherwise the reply is a 200, with its tiers from the bottom up:
+
+```json
+{
+  "id": "066477f5f3a458e0a5f297341b03ac81",
+  "model_version": 1,
+  "key": {"tier_weights_t": [24.000, 20.000], "row_offset_m": 5.000, "stack_height_m": 5.200,
+          "metacentric_height_m": 1.50000000000000000},
+  "assessment": {
+    "limit_exceeded": false,
+    "tiers": [
+      {"racking_kn": 64.343, "uplift_kn": 425.849, "weight_above_kn": 431.640, "corner_pull_kn": 0.000,
+       "lifting": false, "racking_limit_exceeded": false, "corner_pull_limit_exceeded": false},
+      {"racking_kn": 20.220, "uplift_kn": 109.698, "weight_above_kn": 196.200, "corner_pull_kn": 0.000,
+       "lifting": false, "racking_limit_exceeded": false, "corner_pull_limit_exceeded": false}
+    ]
+  }
+}
+```
+
+Queries share an answer when they get the same `id`. `GET /answers/ID` returns that answer again, and `GET /healthz` says whether the server is up.
+
+## The model
+The forces are those at the end of a 22° harmonic roll that raises the stack's row. The vessel has a roll radius of 15.6 m, and its deck is 12 m above the roll axis. A greater GM makes the roll quicker, and the forces greater. The tiers are equally tall, with their weight at their centres, and are held by twistlocks alone.
+
+| At each tier | Is |
+|-|-|
+| `racking_kn` | The sideways force on each of its two end frames, from the tiers above and half of its own weight. The limit is 150 kN |
+| `uplift_kn` | The upward force that would unseat it just as the roll does. That's the tipping moment over half of the 2.259 m between corners, plus the weight that the roll takes off |
+| `weight_above_kn` | The weight above its bottom corners, which includes its own |
+| `lifting` | True if the uplift exceeds that weight |
+| `corner_pull_kn` | The pull on each twistlock on the raised side, which is a quarter of that excess. The limit is 250 kN |
+
+`limit_exceeded` is true if any tier is over either limit. The constants are in src/forces.stet and src/lashing.stet. If you change one, raise `model_version` in the second, so that older answers aren't reused.
+
+## What's proved
+These hold for every query that's accepted:
+- A row and its mirror have the same key, and identical forces.
+- Putting a key in canonical form again leaves it unchanged.
+- Two queries have the same key just when their tier weights, stack heights and metacentric heights are equal, and their rows are the same or mirrored. So different metacentric heights never have the same key.
+- A tier is lifting just when its reported uplift exceeds the weight of the query's tiers from it up.
+- `limit_exceeded` is true just when some tier's reported racking is over 150 kN, or its corner pull is over 250 kN.
+- No route changes or removes a filed answer, or files one under a key other than the one that it shows. This trusts the store's library, and is also checked at every write.
+
+## What's only tested
+- The racking and uplift figures themselves, and that working them out never fails. They're compared with a hand-worked case, and with a plain model that rolls both ways, on generated queries and at the ends of every range. That model makes the same assumptions, and nothing has been compared with a real ship's lashing manual.
+- That the routes and the cache give each query the answer for its own key, even when planners ask at the same time.
+- That answers outlast a crash, a power failure and a full disk.
+- That bad numbers are refused.
