@@ -84,11 +84,21 @@ test "a number that's out of range or too fine is refused, and never rounded" {
       ("tier_weights_t", query(weights: "[{"1,".repeat(100)}1]")),
       ("tier_weights_t[1]", query(weights: "[20,0]")),
       ("tier_weights_t[0]", query(weights: "[24000]")),
+      ("tier_weights_t[0]", query(weights: "[1000.001]")),
+      ("tier_weights_t[99]", query(weights: "[{"1,".repeat(99)}1000.001]")),
+      ("tier_weights_t[0]", query(weights: "[-0.001]")),
       ("tier_weights_t[0]", query(weights: "[20.0001]")),
       ("row_offset_m", query(row: "-100.001")),
+      ("row_offset_m", query(row: "100.001")),
+      ("row_offset_m", query(row: "5.0001")),
       ("stack_height_m", query(height: "0")),
+      ("stack_height_m", query(height: "-0.001")),
+      ("stack_height_m", query(height: "1000.001")),
+      ("stack_height_m", query(height: "7.8001")),
       ("metacentric_height_m", query(gm: "0")),
       ("metacentric_height_m", query(gm: "-0.5")),
+      ("metacentric_height_m", query(gm: "90.00000000000000001")),
+      ("metacentric_height_m", query(gm: "93")),  // too large for 17 places in 64 bits
       ("metacentric_height_m", query(gm: "1e400")),
       ("metacentric_height_m", query(gm: "null")),
       ("metacentric_height_m", query(gm: "1.500000000000000001")),
@@ -98,6 +108,31 @@ test "a number that's out of range or too fine is refused, and never rounded" {
       reply = ask(body)
       expect reply.status() == 400 and reply.text_at("field") == field
     }
+  })
+}
+
+test "a number at either end of its range is accepted as it was sent" {
+  scenarios.run(main, () => {
+    edges = [
+      ("tier_weights_t", query(weights: "[0.001]"), "[0.001]"),
+      ("tier_weights_t.99", query(weights: "[{"1,".repeat(99)}1000]"), "1000.000"),
+      ("row_offset_m", query(row: "-100"), "100.000"),
+      ("row_offset_m", query(row: "100"), "100.000"),
+      ("stack_height_m", query(height: "0.001"), "0.001"),
+      ("stack_height_m", query(height: "1000"), "1000.000"),
+      ("metacentric_height_m", query(gm: "1e-17"), "0.00000000000000001"),
+      ("metacentric_height_m", query(gm: "90"), "90.00000000000000000"),
+    ]
+
+    for (field, body, in_key) in edges { expect ask(body).json_at("key.{field}") == in_key }
+  })
+}
+
+test "a field that's missing, unknown or sent twice is refused" {
+  scenarios.run(main, () => {
+    expect ask(query().replace(`"row_offset_m":5,`, "")).status() == 400
+    expect ask(query(gm: `1.5,"wind_m_per_s":40`)).status() == 400
+    expect ask(query(gm: `1.5,"metacentric_height_m":3`)).status() == 400
   })
 }
 
