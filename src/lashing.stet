@@ -33,8 +33,8 @@ pub Assessment is Json, store.Row
 pub Tier is Json, store.Row
 
 fn judge(forces: TierForces) -> Tier {
-  claim result.racking_kn == forces.racking_kn and result.uplift_kn == forces.uplift_kn
-  claim result.weight_above_kn == forces.weight_above_kn
+  claim reports(result, forces)
+  claim pulls_a_quarter_of_its_excess(result)
   claim result.racking_limit_exceeded == (result.racking_kn > 150)
   claim result.corner_pull_limit_exceeded == (result.corner_pull_kn > 250)
   claim (result.corner_pull_kn > 0) == result.lifting
@@ -59,6 +59,16 @@ fn judge(forces: TierForces) -> Tier {
 pub fn assess(key: Key) -> Assessment {
   claim result.tiers.size == key.tier_weights_t.size
 
+  // Each tier reports the forces that were worked out for it.
+  claim every at, tier in result.tiers { reports(tier, tier_forces(key)[at]) }
+  claim every tier in result.tiers { pulls_a_quarter_of_its_excess(tier) }
+
+  // Each tier says which of the limits it's over.
+  claim every tier in result.tiers {
+    tier.racking_limit_exceeded == (tier.racking_kn > 150)
+      and tier.corner_pull_limit_exceeded == (tier.corner_pull_kn > 250)
+  }
+
   // A stack passes just when no end frame takes over 150 kN, and no corner over 250 kN.
   claim result.limit_exceeded
     == result.tiers.any(tier => tier.racking_kn > 150 or tier.corner_pull_kn > 250)
@@ -76,4 +86,16 @@ pub fn assess(key: Key) -> Assessment {
   tiers = tier_forces(key).map(judge)
   limit_exceeded = tiers.any(tier => tier.racking_limit_exceeded or tier.corner_pull_limit_exceeded)
   Assessment { limit_exceeded, tiers }
+}
+
+spec fn reports(tier: Tier, forces: TierForces) -> Bool {
+  tier.racking_kn == forces.racking_kn
+    and tier.uplift_kn == forces.uplift_kn
+    and tier.weight_above_kn == forces.weight_above_kn
+}
+
+// Whether the corner pull is the fewest whole newtons with which four corners hold the tier down.
+spec fn pulls_a_quarter_of_its_excess(tier: Tier) -> Bool {
+  excess = max(tier.uplift_kn.units - tier.weight_above_kn.units, 0)
+  excess <= 4 * tier.corner_pull_kn.units < excess + 4
 }
