@@ -14,12 +14,13 @@
 5. A tier is reported as lifting only when its uplift exceeds the weight above it.
 6. A stack is never passed as within limits while one of its tiers is over a limit.
 7. An answer that has been given is never lost or changed.
+8. Once the formula, a constant or a limit changes, no query gets an answer from before the change.
 
 ## Other rules
 - A tier that's lifting doesn't by itself exceed a limit, since its twistlocks may hold it. Nor does a force that just equals its limit.
 - Forces are given to the newton, and verdicts are drawn from those figures. Racking and uplift are rounded to the nearest, the weight above is rounded down, and the corner pull is rounded up.
 - Two very close metacentric heights may show the same figures, but they're still separate answers with their own ids.
 - A metacentric height of zero or less is refused, since such a vessel has no steady roll about upright.
-- Answers never expire. One from an older version of the model can still be fetched by its id.
+- Answers never expire. One from an older version of the model can still be fetched by its id. Going back to an older model brings back its version number and its answers.
 - An answer is given only once it's on file. While the disk is full, new queries get 507, and those on file are still answered.
 - An `idempotency-key` header is ignored, since repeating a query already gives the same answer.

@@ -55,7 +55,7 @@ The forces are those at the end of a 22° harmonic roll that raises the stack's 
 | `lifting` | True if the uplift exceeds that weight |
 | `corner_pull_kn` | The pull on each twistlock on the raised side, which is a quarter of that excess. The limit is 250 kN |
 
-`limit_exceeded` is true if any tier is over either limit. The constants are in src/forces.stet and src/lashing.stet. If you change one, raise `model_version` in the second, so that older answers aren't reused.
+`limit_exceeded` is true if any tier is over either limit. The constants are in src/forces.stet and src/lashing.stet. If you change one, or a formula, the build stops and gives you a fingerprint to add to the list in src/model.stet. That raises `model_version`, so that older answers aren't reused. The fingerprint comes from 124 sample stacks and from tiers at each limit, so if your change affects none of those, add a sample that it does affect.
 
 ## What's proved
 These hold for every query that's accepted:

@@ -5,7 +5,8 @@ import server/cached
 import server/http { Anyone, NoLimit, Request }
 import server/rules
 import server/verbs { Verbs }
-import ./lashing { Assessment, model_version }
+import ./lashing { Assessment }
+import ./model { model_version }
 import ./stack { Key, Query }
 import ./state { database, Answer }
 

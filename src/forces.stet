@@ -7,8 +7,7 @@ import ./stack { Key, Query, Tonnes, is_same_or_mirrored }
 type Acceleration = Decimal(2)  // m/s²
 const gravity: Acceleration = 9.81
 
-// A query doesn't describe the vessel, so these are assumed (NOTES.md). If you change anything that
-// affects a force, raise `lashing.model_version` too.
+// A query doesn't describe the vessel, so these are assumed (NOTES.md).
 const roll_degrees = 22.0
 const roll_radius_m = 15.6  // the radius of gyration, which is 0.39 of a 40 m beam
 const deck_above_roll_axis_m = 12.0

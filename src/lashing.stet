@@ -6,13 +6,9 @@ import server/store
 import ./forces { Kilonewtons, TierForces, tier_forces }
 import ./stack { Key }
 
-// Answers are filed for good. So add 1 to this whenever a formula, a constant or a limit changes,
-// here or in forces.stet, or stacks that were asked about before would keep their old verdicts.
-pub const model_version = 1
-
 // The usual working limits for an ISO container's end frame, and for a twistlock in tension.
-const racking_limit: Kilonewtons = 150
-const corner_pull_limit: Kilonewtons = 250
+pub const racking_limit: Kilonewtons = 150
+pub const corner_pull_limit: Kilonewtons = 250
 
 pub type Tier {
   pub readonly racking_kn: Kilonewtons,
@@ -32,7 +28,7 @@ pub type Assessment { pub readonly limit_exceeded: Bool, pub readonly tiers: Lis
 pub Assessment is Json, store.Row
 pub Tier is Json, store.Row
 
-fn judge(forces: TierForces) -> Tier {
+pub fn judge(forces: TierForces) -> Tier {
   claim reports(result, forces)
   claim pulls_a_quarter_of_its_excess(result)
   claim result.racking_limit_exceeded == (result.racking_kn > 150)

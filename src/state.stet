@@ -2,7 +2,8 @@
 import json { Json }
 import server/saved_state { Tx }
 import server/store
-import ./lashing { Assessment, model_version }
+import ./lashing { Assessment }
+import ./model { model_version }
 import ./stack { Key }
 
 pub data Answer is Json { id: Text, model_version: Int, key: Key, assessment: Assessment }

@@ -1,0 +1,75 @@
+// The version of the model, which is the formula, the constants and the limits together.
+//
+// Answers are filed for good, so a model that gives other figures or verdicts needs another
+// version, or stacks that were asked about before would keep their old ones. The build sees to
+// that: it assesses some sample stacks, and looks up the fingerprint of what it gets.
+import codec
+import json
+import random
+import sha256
+import ./forces { Kilonewtons, TierForces }
+import ./lashing { Tier, assess, corner_pull_limit, judge, racking_limit }
+import ./stack { Key, MetacentricHeight, Metres, Query, Tonnes }
+
+// Each version's fingerprint, from version 1 on. Add a new one at the end, and never edit or remove
+// one, since answers are on file under its position.
+const fingerprints: List<Text> = ["4c83f49f4b305867"]
+
+pub const model_version: Int = version_of(fingerprint())
+
+fn version_of(found: Str) -> Int {
+  at = fingerprints.find_where(known => known == found)
+    else panic("the model has changed, so add its fingerprint to the end of the list: {found}")
+  at + 1
+}
+
+fn fingerprint() -> Text {
+  var hash = sha256.Sha256.new()
+  for key in sample_keys() { hash.add(json.encode(assess(key))) }
+  hash.add(json.encode(tiers_at_the_limits()))
+  codec.hex(hash.digest()[..8])
+}
+
+// If you change the model for stacks that these miss, add such a stack. Any change to the samples
+// makes a new version, so every stack is then answered afresh.
+fn sample_keys() -> List<Key> {
+  var rng = random.new(1), keys = List<Key>()
+  for tiers in 1..=12 {
+    for _ in 0..10 { keys.push(random_key(edit rng, tiers, shrink: 25)) }
+  }
+
+  // The forces on these are so large that they show even a tiny change in a constant.
+  for tiers in [1, 10, 30, 100] { keys.push(random_key(edit rng, tiers, shrink: 1)) }
+  keys
+}
+
+// Each number is drawn from its range, divided by `shrink`. At 25, that's like a real stack.
+fn random_key(edit rng: random.Rng, tiers: Size, shrink: Int) -> Key {
+  Query {
+    tier_weights_t: List.filled_by(tiers, _ => Tonnes.units(rng.between(1, 1_000_000 / shrink))),
+    row_offset_m: Metres.units(rng.between(0, 100_000 / shrink)),
+    stack_height_m: Metres.units(rng.between(1, 1_000_000 / shrink)),
+    metacentric_height_m: MetacentricHeight.units(
+      rng.between(1, 9_000_000_000_000_000_000 / shrink)
+    ),
+  }
+}
+
+// No sample stack lands just on a limit, so these tiers do, or miss it by a newton.
+fn tiers_at_the_limits() -> List<Tier> {
+  weight_above_kn: Kilonewtons = 200
+  var tiers = List<Tier>()
+  for newtons in -1..=1 {
+    nudge = Kilonewtons.units(newtons)
+    for excess in [nudge, corner_pull_limit * 4 + nudge] {
+      uplift_kn = weight_above_kn + excess
+      tiers.push(judge(TierForces {
+        racking_kn: racking_limit + nudge,
+        uplift_kn,
+        weight_above_kn,
+      }))
+    }
+  }
+
+  tiers
+}
