@@ -2,7 +2,7 @@
 //
 // The vessel rolls both ways, and the worse way for a stack is the one that raises its row. So only
 // the row's distance from the centreline matters, and that's all that a key has.
-import ./stack { Key, Query, Tonnes, is_same_or_mirrored }
+import ./stack { Key, MetacentricHeight, Query, Tonnes, is_same_or_mirrored }
 
 type Acceleration = Decimal(2)  // m/s²
 const gravity: Acceleration = 9.81
@@ -11,6 +11,10 @@ const gravity: Acceleration = 9.81
 const roll_degrees = 22.0
 const roll_radius_m = 15.6  // the radius of gyration, which is 0.39 of a 40 m beam
 const deck_above_roll_axis_m = 12.0
+
+const roll = roll_degrees.to_radians()
+const roll_sine = roll.sin()
+const roll_cosine = roll.cos()
 
 const corner_spacing_m = 2.259  // across an ISO container's end
 
@@ -28,19 +32,31 @@ Force is vector
 
 // Returns the force on one tonne that's `height_m` above the deck in the key's row.
 fn force_per_tonne(key: Key, height_m: F64) -> Force {
+  proved require 0.0 <= height_m <= 1_001.0
+  claim 0.0 <= result.transverse <= 1_500.0 and 0.0 <= result.vertical <= 150.0
+
   g = F64(gravity)
-  roll = roll_degrees.to_radians()
-  from_tilt = Force { transverse: roll.sin(), vertical: 1.0 - roll.cos() } * g
+  from_tilt = Force { transverse: roll_sine, vertical: 1.0 - roll_cosine } * g
 
   // The roll is harmonic, so a stiffer vessel swings back harder. This is in radians per second².
-  swing = roll * g * F64(key.metacentric_height_m) / (roll_radius_m * roll_radius_m)
+  swing = roll * g * as_float(key.metacentric_height_m) / (roll_radius_m * roll_radius_m)
   lever = Force { transverse: deck_above_roll_axis_m + height_m, vertical: F64(key.row_offset_m) }
   from_tilt + lever * swing
+}
+
+// A proof can't follow the conversion of a number with this many digits, so its result is checked.
+pub fn as_float(height: MetacentricHeight) -> F64 {
+  claim 0.0 <= result <= 90.0
+
+  metres = F64(height)
+  if 0.0 <= metres <= 90.0 { metres } else { panic("the nearest float is in the same range") }
 }
 
 // Returns the forces at each tier, from the bottom up. The tiers are taken to be equally tall, with
 // each one's weight at its centre.
 pub fn tier_forces(key: Key) -> List<TierForces> {
+  claim never panics except [as_float]
+  claim terminates
   claim result.size == key.tier_weights_t.size
 
   // The weight above a tier is that of the tiers from it up, to the whole newton below.
@@ -50,22 +66,37 @@ pub fn tier_forces(key: Key) -> List<TierForces> {
 
   weights = key.tier_weights_t
   tier_height_m = F64(key.stack_height_m) / F64(weights.size)
+  prove 0.0 <= tier_height_m <= 1_000.1
+  prove F64(weights.size) * tier_height_m <= 1_000.1
   var tiers = List<TierForces>()
   var from_above = Force { transverse: 0.0, vertical: 0.0 }
   var tipping_moment = 0.0  // about the bottom of the tier, in kN·m
+  var mass: Tonnes = 0
 
   for at, weight in reverse weights {
+    // Each tier adds only so much, so no sum overflows, and every force fits in Kilonewtons.
+    invariant mass == weights[at..].sum() and 0 <= mass.units <= (weights.size - at) * 1_000_000
+    invariant from_above.transverse <= 2e8 and from_above.vertical <= 2e7 and tipping_moment <= 3e13
+    invariant 0.0 <= from_above.transverse <= F64(weights.size - at) * 1.6e6
+    invariant 0.0 <= from_above.vertical <= F64(weights.size - at) * 1.6e5
+    invariant 0.0 <= tipping_moment <= F64(weights.size - at) * 2.5e11
+
+    prove 0.0 <= F64(at) + 0.5 <= F64(weights.size) <= 100.0
     own = force_per_tonne(key, (F64(at) + 0.5) * tier_height_m) * F64(weight)
+    prove 0.0 <= own.transverse <= 1.51e6 and 0.0 <= own.vertical <= 1.51e5
 
     // Half of a tier's own force goes straight into its floor, and doesn't rack it.
     shear = from_above.transverse + own.transverse / 2.0
+    prove 0.0 <= shear <= 2.1e8
+    prove 0.0 <= shear * tier_height_m <= 2.2e11
     tipping_moment += shear * tier_height_m
     from_above += own
+    mass += weight
 
     tiers.insert(0, TierForces {
       racking_kn: to_nearest_newton(shear / 2.0),
       uplift_kn: to_nearest_newton(tipping_moment / (corner_spacing_m / 2.0) + from_above.vertical),
-      weight_above_kn: weight_of(weights[at..].sum()),
+      weight_above_kn: weight_of(mass),
     })
   }
 
@@ -76,8 +107,17 @@ pub fn tier_forces(key: Key) -> List<TierForces> {
 // weight, and always does then.
 fn weight_of(mass: Tonnes) -> Kilonewtons { Kilonewtons.units(mass.units * gravity.units / 100) }
 
+// A tie goes to the even newton. `Kilonewtons.from_float` does the same, but a proof can't see that
+// it gives a result.
 fn to_nearest_newton(kilonewtons: F64) -> Kilonewtons {
-  Kilonewtons.from_float(kilonewtons, :half_even) else panic("a query's ranges keep forces small")
+  proved require 0.0 <= kilonewtons <= 1e15
+  claim never panics
+  claim result >= 0
+
+  below = (kilonewtons * 1_000.0).to_int() else panic("a query's ranges keep forces small")
+  halfway = (F64(below) + 0.5) / 1_000.0
+  rounds_up = kilonewtons > halfway or (kilonewtons == halfway and below % 2 == 1)
+  Kilonewtons.units(if rounds_up { below + 1 } else { below })
 }
 
 spec fn newtons_in_hundredths(weights: [Tonnes]) -> Int { weights.sum().units * 981 }

@@ -83,3 +83,33 @@ test "a stiffer vessel never eases a stack" (query: Query, other: MetacentricHei
     expect tier.racking_kn >= before[at].racking_kn and tier.uplift_kn >= before[at].uplift_kn
   }
 }
+
+fn rounds_as_std_does(kilonewtons: F64) -> Bool {
+  to_nearest_newton(kilonewtons) == Kilonewtons.from_float(kilonewtons, :half_even)
+}
+
+test "a force is rounded to the nearest newton, and a tie to the even one" {
+  expect to_nearest_newton(0.0) == 0 and to_nearest_newton(150.00049) == 150
+  expect to_nearest_newton(150.0005) == 150 and to_nearest_newton(150.00051) == 150.001
+  expect to_nearest_newton(150.0015) == 150.002
+}
+
+// No query has a force of 10^11 kN.
+type Newtons = Int where 1 <= it < 100_000_000_000_000
+
+test "a force is rounded as std rounds it, on and beside a whole or half newton" (
+  newtons: Newtons,
+) {
+  for force in [F64(newtons) / 1_000.0, (F64(newtons) + 0.5) / 1_000.0] {
+    for bits in force.bits() - 2..=force.bits() + 2 {
+      expect rounds_as_std_does(F64.from_bits(bits))
+    }
+  }
+}
+
+test "a metacentric height beside either end of its range has a float in that range" {
+  for units in 0..2_000 {
+    expect as_float(MetacentricHeight.units(1 + units)) > 0.0
+    expect as_float(MetacentricHeight.units(9_000_000_000_000_000_000 - units)) <= 90.0
+  }
+}

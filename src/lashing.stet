@@ -53,6 +53,8 @@ pub fn judge(forces: TierForces) -> Tier {
 }
 
 pub fn assess(key: Key) -> Assessment {
+  claim never panics except [forces.as_float]
+  claim terminates
   claim result.tiers.size == key.tier_weights_t.size
 
   // Each tier reports the forces that were worked out for it.
