@@ -44,18 +44,26 @@ fn force_per_tonne(key: Key, height_m: F64) -> Force {
   from_tilt + lever * swing
 }
 
-// A proof can't follow the conversion of a number with this many digits, so its result is checked.
-pub fn as_float(height: MetacentricHeight) -> F64 {
-  claim 0.0 <= result <= 90.0
+// Returns the nearest float, as `F64(height)` does. A proof can't find the range of that for a
+// number with this many digits.
+fn as_float(height: MetacentricHeight) -> F64 {
+  claim never panics
+  claim 0.0 <= result <= 90.001
 
-  metres = F64(height)
-  if 0.0 <= metres <= 90.0 { metres } else { panic("the nearest float is in the same range") }
+  // Both sides of this division are exact, so it only rounds once.
+  if height.units <= 1 << 53 { return F64(height.units) / 1e17 }
+
+  // 10^17 is 5^17 times 2^17. This divides by the first to more bits than the result has, and puts
+  // an odd bit after them for the remainder, so that only the sum rounds.
+  fives = 762_939_453_125
+  fraction = Int((i128(height.units % fives) << 51) / fives) * 2 + 1
+  (F64(height.units / fives) + F64(fraction) / F64(1 << 52)) / F64(1 << 17)
 }
 
 // Returns the forces at each tier, from the bottom up. The tiers are taken to be equally tall, with
 // each one's weight at its centre.
 pub fn tier_forces(key: Key) -> List<TierForces> {
-  claim never panics except [as_float]
+  claim never panics
   claim terminates
   claim result.size == key.tier_weights_t.size
 
@@ -74,6 +82,11 @@ pub fn tier_forces(key: Key) -> List<TierForces> {
   var mass: Tonnes = 0
 
   for at, weight in reverse weights {
+    invariant tiers.size == weights.size - at
+    invariant every i, tier in tiers {
+      0 <= newtons_in_hundredths(weights[at + i..]) - tier.weight_above_kn.units * 100 < 100
+    }
+
     // Each tier adds only so much, so no sum overflows, and every force fits in Kilonewtons.
     invariant mass == weights[at..].sum() and 0 <= mass.units <= (weights.size - at) * 1_000_000
     invariant from_above.transverse <= 2e8 and from_above.vertical <= 2e7 and tipping_moment <= 3e13

@@ -1,4 +1,5 @@
 import math { pi }
+import random
 import ./stack { MetacentricHeight, TierWeight }
 
 // A plain model of the racking and the uplift at one tier, in kN. It keeps the row's sign, rolls
@@ -107,9 +108,21 @@ test "a force is rounded as std rounds it, on and beside a whole or half newton"
   }
 }
 
-test "a metacentric height beside either end of its range has a float in that range" {
-  for units in 0..2_000 {
-    expect as_float(MetacentricHeight.units(1 + units)) > 0.0
-    expect as_float(MetacentricHeight.units(9_000_000_000_000_000_000 - units)) <= 90.0
+test "a metacentric height has the float that std gives it" (height: MetacentricHeight, seed: u32) {
+  expect as_float(height) == F64(height)
+
+  // Generated heights tend to be round, so these have any digits, and every size.
+  var rng = random.new(seed)
+  for shift in 0..62 {
+    drawn = MetacentricHeight.units(rng.between(1, 9_000_000_000_000_000_000 >> shift))
+    expect as_float(drawn) == F64(drawn)
+  }
+}
+
+test "a metacentric height has std's float at each end, and where the method changes" {
+  first = each(1, (1 << 53) - 1_000, 9_000_000_000_000_000_000 - 2_000)
+  for units in first..=first + 2_000 {
+    height = MetacentricHeight.units(units)
+    expect as_float(height) == F64(height)
   }
 }

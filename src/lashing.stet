@@ -53,7 +53,7 @@ pub fn judge(forces: TierForces) -> Tier {
 }
 
 pub fn assess(key: Key) -> Assessment {
-  claim never panics except [forces.as_float]
+  claim never panics
   claim terminates
   claim result.tiers.size == key.tier_weights_t.size
 
