@@ -4,11 +4,12 @@ import settings
 import server/cached
 import server/http { Anyone, NoLimit, Request }
 import server/rules
+import server/saved_state
 import server/verbs { Verbs }
 import ./lashing { Assessment }
 import ./model { model_version }
 import ./stack { Key, Query }
-import ./state { database, Answer }
+import ./state { database, Answer, State }
 
 // A plan's repeated stacks tend to arrive together, before the first of their answers is on file.
 // The cache has them share one computation. After that the store has it, so entries can be brief.
@@ -29,6 +30,23 @@ pub fn add_routes(edit router: http.Router<()>) {
 
 // A query that's sent twice finds its own answer on file, so this needs no idempotency key.
 fn ask(_: Anyone<NoLimit>, request: Request, query: Query) -> Answer {
+  // A query gets an answer for its own key, whether that's new or was on file.
+  claim if succeeds {
+    result.key == query.canonical() and result.model_version == model_version
+  }
+
+  // A new answer has that key's assessment. `answer_for` says the same of one that's on file.
+  claim if succeeds {
+    (any State.answer_for(_, _) returned found { found == result })
+      or result.assessment == lashing.assess(query.canonical())
+  }
+
+  // It was either found on file, or returned by a change that has been saved.
+  claim if succeeds {
+    (any State.answer_for(_, _) returned found { found == result })
+      or any saved_state.Database<State>.change<Answer>(_, _) returned saved { saved == result }
+  }
+
   key = query.canonical()
   if database.read(request, state => state.answer_for(key)) is some(filed) { return filed }
 

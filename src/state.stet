@@ -2,7 +2,7 @@
 import json { Json }
 import server/saved_state { Tx }
 import server/store
-import ./lashing { Assessment }
+import ./lashing { Assessment, assess }
 import ./model { model_version }
 import ./stack { Key }
 
@@ -12,6 +12,11 @@ pub data Answer is Json { id: Text, model_version: Int, key: Key, assessment: As
 type Slot = (Int, Text)
 
 fn Answer.slot(self) -> Slot { (@model_version, @key.key_text()) }
+
+// Whether this is what the present model makes of its key.
+fn Answer.is_current(self) -> Bool {
+  @model_version == model.model_version and @assessment == assess(@key)
+}
 
 // Each new metacentric height adds answers and none is removed, so the table is on disk.
 pub type State {
@@ -27,10 +32,34 @@ AnswerIndexes is store.Indexes<Slot, Answer> {
   fn add_keys(edit self, _slot: Slot, answer: Answer) { @id.add_unique(answer.id) }
 }
 
+// Whether each answer from this version of the model has the assessment of its own key.
+pub spec fn State.is_valid(self) -> Bool {
+  every slot: Slot {
+    if @answers.row(slot) is some(filed) and filed.model_version == model_version {
+      if assess(filed.key) returns fresh { filed.assessment == fresh }
+    }
+  }
+}
+
+pub proof fn new_state_is_valid() { claim State {}.is_valid() }
+
 pub const database = saved_state.Database<State>.new()
 
 // An answer from another version of the model is never reused, though its id still finds it.
-pub fn State.answer_for(self, key: Key) -> Answer? { @answers.get((model_version, key.key_text())) }
+pub fn State.answer_for(self, key: Key) -> Answer? {
+  claim result == @answers.row((model_version, key.key_text()))
+  claim if result is some(filed) { filed.key == key and filed.model_version == model_version }
+  claim if result is some(filed) and @is_valid() { filed.assessment == assess(key) }
+
+  filed = try @answers.get((model_version, key.key_text()))
+
+  // No two keys have the same text, but a proof can't carry that fact from stack.stet to here.
+  if filed.key != key or filed.model_version != model_version {
+    panic("an answer is filed under its own key")
+  }
+
+  filed
+}
 
 pub fn State.answer_with_id(self, id: Str) -> Answer? {
   (_, answer) = try @answers.find(it => it.id, id)
@@ -39,7 +68,14 @@ pub fn State.answer_with_id(self, id: Str) -> Answer? {
 
 // Files `answer` unless its slot is taken, and returns the one that's on file.
 pub fn State.file(edit self, take answer: Answer) -> Answer {
-  if @answers.get(answer.slot()) is some(earlier) { return earlier }
+  // The assessment has come through the cache, which a proof can't see into, so this is checked.
+  require answer.is_current()
+
+  claim @answers.row(answer.slot()) == result
+  claim result.key == answer.key and result.model_version == model_version
+  claim if (old self).is_valid() { result.assessment == assess(answer.key) }
+
+  if @answer_for(answer.key) is some(earlier) { return earlier }
   @answers.insert(answer.slot(), answer)
   answer
 }
@@ -60,5 +96,17 @@ pub State is saved_state.Stored {
 
     kept_keys = tx.keeps_rule("an answer is filed under its own key", under_own_key)
     proved require kept_keys
+
+    is_assessed = answers.all_changes(before.answers, (_, _, filed) => {
+      answer = filed else return true
+      answer.is_current()
+    })
+
+    kept_assessments = tx.keeps_rule("a new answer is this model's for its key", is_assessed)
+    proved require kept_assessments
+
+    if not tx.skips_proof {
+      proved require if before.is_valid() { after.is_valid() }
+    }
   }
 }

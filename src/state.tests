@@ -1,4 +1,6 @@
 // These break each rule in `State.rules` on purpose, so that it's noticed if one is weakened.
+import sim
+import tasks
 import ./lashing
 import ./stack { MetacentricHeight, Query }
 
@@ -35,6 +37,34 @@ test "an answer is filed under its own key" {
   expect not is_allowed(state => state.answers.put(other_slot, answer))
 }
 
+test "a new answer has the assessment of its own key" {
+  answer = sample_answer("second", 2)
+  borrowed = Answer { ..answer, assessment: sample_answer("third", 2.001).assessment }
+  expect not is_allowed(state => state.answers.put(borrowed.slot(), borrowed))
+}
+
+test "a new answer has this model's version" {
+  answer = Answer { ..sample_answer("second", 2), model_version: model_version + each(-1, 1) }
+  expect not is_allowed(state => state.answers.put(answer.slot(), answer))
+}
+
+test "another stack's assessment isn't filed, even if the cache gives it" {
+  sim.allow_panics(1)
+  borrowed = Answer { ..sample_answer("first"), assessment: sample_answer("other", 2).assessment }
+  expect tasks.isolated(() => {
+    var state = State {}
+    state.file(borrowed)
+  }) fails tasks.StopReport { .. }
+}
+
+test "an answer that's in another key's slot is never given" {
+  sim.allow_panics(1)
+  var state = State {}
+  asked = sample_answer("asked")
+  state.answers.insert(asked.slot(), sample_answer("misfiled", 1.50000000000000001))
+  expect tasks.isolated(() => state.answer_for(asked.key)) fails tasks.StopReport { .. }
+}
+
 test "the first answer for a key is the one that stays" {
   var state = State {}
   expect state.file(sample_answer("first")).id == "first"
@@ -45,7 +75,7 @@ test "the first answer for a key is the one that stays" {
 test "an answer from an older model is kept, but isn't given for a new query" {
   var state = State {}
   outdated = Answer { ..sample_answer("outdated"), model_version: model_version - 1 }
-  _ = state.file(outdated)
+  state.answers.insert(outdated.slot(), outdated)
   expect state.answer_for(outdated.key) is none
 
   current = state.file(sample_answer("current"))
