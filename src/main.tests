@@ -1,6 +1,11 @@
 // These tests run the real server on a simulated network, disk and clock.
+import json
 import tasks
-import server/scenarios { Reply, anonymous, becomes_true, power_loss, set_disk_fault, start }
+import server/scenarios {
+  Reply, anonymous, becomes_true, kill, power_loss, set_disk_fault, start, wait,
+}
+import ./lashing
+import ./stack { Query }
 
 with scenarios
 
@@ -187,5 +192,108 @@ test "whatever fails, an answer that was given is given again" {
     again = ask(query())
     expect again.status() == 200
     if first.end is :status(200) { expect again.body == first.body }
+  })
+}
+
+// Checks a reply against the query that was sent, without the store, the cache or `canonical`.
+fn expect_answer_to(body: Str, reply: Reply) {
+  sent = json.decode<Query>(body)
+  key = Query { ..sent, row_offset_m: max(sent.row_offset_m, -sent.row_offset_m) }
+  expect reply.json_at("key") == json.encode(key)
+  expect reply.json_at("assessment") == json.encode(lashing.assess(key))
+}
+
+test "any query gets its own key and that key's assessment" (sent: Query) {
+  scenarios.run(main, () => {
+    body = json.encode(sent)
+    expect_answer_to(body, ask(body))
+  })
+}
+
+// Queries that are easy to confuse. They should share an answer just when their `stack` is the
+// same.
+table Asked | stack: Int | weights: Str    | row: Str | height: Str | gm: Str {
+  usual     | 1          | "[24,20,12]"    | "5"      | "7.8"       | "1.5"
+  mirrored  | 1          | "[24,20,12]"    | "-5"     | "7.8"       | "1.5"
+  respelled | 1          | "[24.0,2e1,12]" | "5"      | "7.80"      | "15e-1"
+  hairline  | 2          | "[24,20,12]"    | "5"      | "7.8"       | "1.50000000000000001"
+  stiffer   | 3          | "[24,20,12]"    | "-5"     | "7.8"       | "3"
+  upended   | 4          | "[12,20,24]"    | "5"      | "7.8"       | "1.5"
+  outboard  | 5          | "[24,20,12]"    | "-9"     | "7.8"       | "1.5"
+  taller    | 6          | "[24,20,12]"    | "5"      | "8.7"       | "1.5"
+}
+
+fn Asked.body(self) -> Text { query(@weights, @row, @height, @gm) }
+
+// Checks a reply against those that were given before, by stack, and adds it to them.
+fn record(edit given: Map<Int, Reply>, asked: Asked, reply: Reply) {
+  expect_answer_to(asked.body(), reply)
+  for stack, earlier in given {
+    expect (reply.text_at("id") == earlier.text_at("id")) == (stack == asked.stack)
+    if stack == asked.stack { expect reply.body == earlier.body }
+  }
+
+  given[asked.stack] = reply
+}
+
+type Event = asks(Asked) | asks_while_full(Asked) | cache_expires | crash | power_failure
+type Events = List<Event> where it.size <= 12
+
+test "the server agrees with a plain list of the answers that it has given" (events: Events) {
+  scenarios.run(main, () => {
+    var given = Map<Int, Reply>()
+    for event in events {
+      match event {
+        :asks(asked) => record(edit given, asked, ask(asked.body()))
+        :asks_while_full(asked) => {
+          set_disk_fault(:full)
+          reply = ask(asked.body())
+          if given.has(asked.stack) {
+            record(edit given, asked, reply)
+          } else {
+            expect reply.status() == 507
+          }
+
+          set_disk_fault(:ok)
+          wait(30s)
+        }
+        :cache_expires => wait(2m)
+        :crash => {
+          kill()
+          start([])
+        }
+        :power_failure => {
+          power_loss()
+          start([])
+        }
+      }
+
+      for _, reply in given {
+        expect anonymous().get("/answers/{reply.text_at("id")}").body == reply.body
+      }
+    }
+  })
+}
+
+test "planners who ask at the same time each get their own stack's forces" {
+  scenarios.run(main, () => {
+    replies = simulate(only: [], () => tasks.map(Asked.all, asked => ask(asked.body())))
+    var given = Map<Int, Reply>()
+    for at, asked in Asked.all { record(edit given, asked, replies[at]) }
+  })
+}
+
+test "whatever fails while planners ask together, each answer given is right, and is kept" {
+  scenarios.run(main, () => {
+    together = [Asked.usual, :mirrored, :stiffer]
+    replies = simulate(() => tasks.map(together, asked => ask(asked.body())))
+    power_loss()
+    start([])
+
+    var given = Map<Int, Reply>()
+    for at, asked in together {
+      if replies[at].end is :status(200) { record(edit given, asked, replies[at]) }
+      record(edit given, asked, ask(asked.body()))
+    }
   })
 }
