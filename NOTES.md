@@ -10,7 +10,7 @@
 1. A row and its mirror across the centreline get identical forces, and share one answer.
 2. Putting a key in canonical form a second time leaves it unchanged.
 3. Two queries whose metacentric heights differ never share an answer, however small the difference.
-4. Stacks with equal tier weights share an answer if the rest is the same, and nobody gets the answer for a different stack.
+4. Stacks with equal tier weights share an answer if the rest is the same, and nobody gets the answer for a different stack. An answer holds the forces and verdicts of the key that it shows.
 5. A tier is reported as lifting only when its uplift exceeds the weight above it.
 6. A stack is never passed as within limits while one of its tiers is over a limit.
 7. An answer that has been given is never lost or changed.

@@ -62,12 +62,27 @@ These hold for every query that's accepted:
 - A row and its mirror have the same key, and identical forces.
 - Putting a key in canonical form again leaves it unchanged.
 - Two queries have the same key just when their tier weights, stack heights and metacentric heights are equal, and their rows are the same or mirrored. So different metacentric heights never have the same key.
+- Working out the forces and the verdicts always ends, and never panics.
+- Each tier reports the racking and uplift that were worked out for it. Whether those figures are right is only tested.
 - A tier is lifting just when its reported uplift exceeds the weight of the query's tiers from it up.
-- `limit_exceeded` is true just when some tier's reported racking is over 150 kN, or its corner pull is over 250 kN.
-- No route changes or removes a filed answer, or files one under a key other than the one that it shows. This trusts the store's library, and is also checked at every write.
+- A tier's corner pull is a quarter of its reported uplift's excess over its reported weight above, rounded up to the newton, or zero if there's no excess.
+- A tier is marked as over a limit just when its reported racking is over 150 kN, or its corner pull is over 250 kN. `limit_exceeded` is true just when some tier is.
+- No route changes or removes a filed answer, or files one under a key other than the one that it shows. This is also checked at every write.
+- The answer that a query gets was found on file, or has just been saved.
+
+The proofs stop at the answer that the route's handler returns. They trust Stet's libraries, including the store, and assume that memory and time don't run out.
+
+## What's checked as it runs
+A proof can't see into the cache or the disk, so these two are checked on every call. If a check fails, the query gets a 500 and nothing is saved.
+- **A query's answer has that query's key,** and the present model's version. An answer from the disk is compared with the key that was asked for, and it's proved that the handler returns no other.
+- **An answer has its own key's forces and verdicts.** They're worked out again before it's filed, and once more by the store's rules. It's proved that no route files an answer that fails this check, so a store that starts empty only ever has right answers under the present version. An answer that's already on file isn't worked out again, and those that were filed before this check was added are taken on trust.
+
+## What's checked at each build
+- The model's version changes when its results do, as far as the samples in src/model.stet show (see The model). A change that affects only other stacks would be missed.
 
 ## What's only tested
-- The racking and uplift figures themselves, and that working them out never fails. They're compared with a hand-worked case, and with a plain model that rolls both ways, on generated queries and at the ends of every range. That model makes the same assumptions, and nothing has been compared with a real ship's lashing manual.
-- That the routes and the cache give each query the answer for its own key, even when planners ask at the same time.
+- The racking and uplift figures themselves, and their rounding. They're compared with a hand-worked case, and with a plain model that rolls both ways, on generated queries and at the ends of every range. That model makes the same assumptions, and nothing has been compared with a real ship's lashing manual.
+- That a valid query is answered, including one at either end of each range, and that a number just outside its range, or too fine, is refused.
+- That the reply's JSON shows the handler's answer, and that `GET /answers/ID` finds the same one.
+- That queries get the same id just when they have the same key, even when planners ask at the same time.
 - That answers outlast a crash, a power failure and a full disk.
-- That bad numbers are refused.
