@@ -82,3 +82,14 @@ test "an answer from an older model is kept, but isn't given for a new query" {
   expect current.id == "current" and state.answer_for(outdated.key) == current
   expect state.answer_with_id("outdated") == outdated
 }
+
+// An earlier build may have had another model under this version, if the samples didn't tell the
+// two apart, or if its fingerprint was taken off the list.
+test "an answer that another model filed under this version isn't given for a new query" {
+  sim.allow_panics(1)
+  var state = State {}
+  stale = Answer { ..sample_answer("stale"), assessment: sample_answer("other", 2).assessment }
+  state.answers.insert(stale.slot(), stale)
+  expect tasks.isolated(() => state.answer_for(stale.key)) fails tasks.StopReport { .. }
+  expect state.answer_with_id("stale") == stale
+}
