@@ -35,11 +35,8 @@ fn ask(_: Anyone<NoLimit>, request: Request, query: Query) -> Answer {
     result.key == query.canonical() and result.model_version == model_version
   }
 
-  // A new answer has that key's assessment. `answer_for` says the same of one that's on file.
-  claim if succeeds {
-    (any State.answer_for(_, _) returned found { found == result })
-      or result.assessment == lashing.assess(query.canonical())
-  }
+  // It has the forces and verdicts that this build works out for that key, whatever is on file.
+  claim if succeeds { result.assessment == lashing.assess(query.canonical()) }
 
   // It was either found on file, or returned by a change that has been saved.
   claim if succeeds {

@@ -49,7 +49,7 @@ pub const database = saved_state.Database<State>.new()
 pub fn State.answer_for(self, key: Key) -> Answer? {
   claim result == @answers.row((model_version, key.key_text()))
   claim if result is some(filed) { filed.key == key and filed.model_version == model_version }
-  claim if result is some(filed) and @is_valid() { filed.assessment == assess(key) }
+  claim if result is some(filed) { filed.assessment == assess(key) }
 
   filed = try @answers.get((model_version, key.key_text()))
 
@@ -73,7 +73,7 @@ pub fn State.file(edit self, take answer: Answer) -> Answer {
 
   claim @answers.row(answer.slot()) == result
   claim result.key == answer.key and result.model_version == model_version
-  claim if (old self).is_valid() { result.assessment == assess(answer.key) }
+  claim result.assessment == assess(answer.key)
 
   if @answer_for(answer.key) is some(earlier) { return earlier }
   @answers.insert(answer.slot(), answer)
