@@ -54,8 +54,11 @@ pub fn State.answer_for(self, key: Key) -> Answer? {
   filed = try @answers.get((model_version, key.key_text()))
 
   // No two keys have the same text, but a proof can't carry that fact from stack.stet to here.
-  if filed.key != key or filed.model_version != model_version {
-    panic("an answer is filed under its own key")
+  if filed.key != key { panic("an answer is filed under its own key") }
+
+  // Another build may have filed it, and two builds can have one version for different models.
+  if not filed.is_current() {
+    panic("the model has changed and its version hasn't, so add a sample to src/model.stet")
   }
 
   filed
