@@ -22,5 +22,6 @@
 - Two very close metacentric heights may show the same figures, but they're still separate answers with their own ids.
 - A metacentric height of zero or less is refused, since such a vessel has no steady roll about upright.
 - Answers never expire. One from an older version of the model can still be fetched by its id. Going back to an older model brings back its version number and its answers.
+- If the model changes and keeps its version, a query whose filed answer no longer matches gets a 500 until the version is raised. That answer can still be fetched by its id.
 - An answer is given only once it's on file. While the disk is full, new queries get 507, and those on file are still answered.
 - An `idempotency-key` header is ignored, since repeating a query already gives the same answer.

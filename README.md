@@ -55,7 +55,7 @@ The forces are those at the end of a 22° harmonic roll that raises the stack's 
 | `lifting` | True if the uplift exceeds that weight |
 | `corner_pull_kn` | The pull on each twistlock on the raised side, which is a quarter of that excess. The limit is 250 kN |
 
-`limit_exceeded` is true if any tier is over either limit. The constants are in src/forces.stet and src/lashing.stet. If you change one, or a formula, the build stops and gives you a fingerprint to add to the list in src/model.stet. That raises `model_version`, so that older answers aren't reused. The fingerprint comes from 124 sample stacks and from tiers at each limit, so if your change affects none of those, add a sample that it does affect.
+`limit_exceeded` is true if any tier is over either limit. The constants are in src/forces.stet and src/lashing.stet. If you change one, or a formula, the build stops and gives you a fingerprint to add to the list in src/model.stet. That raises `model_version`, so that older answers aren't reused. The fingerprint comes from 124 sample stacks and from tiers at each limit, so if your change affects none of those, add a sample that it does affect. Keep a fingerprint on the list even if you revert its change. If two models do get one version, a query whose filed answer is stale gets a 500, until a new sample raises the version.
 
 ## What's proved
 These hold for every query that's accepted:
@@ -75,10 +75,10 @@ The proofs stop at the answer that the route's handler returns. They trust Stet'
 ## What's checked as it runs
 A proof can't see into the cache or the disk, so these two are checked on every call. If a check fails, the query gets a 500 and nothing is saved.
 - **A query's answer has that query's key,** and the present model's version. An answer from the disk is compared with the key that was asked for, and it's proved that the handler returns no other.
-- **An answer has its own key's forces and verdicts.** They're worked out again before it's filed, and once more by the store's rules. It's proved that no route files an answer that fails this check, so a store that starts empty only ever has right answers under the present version. An answer that's already on file isn't worked out again, and those that were filed before this check was added are taken on trust.
+- **A query's answer has the forces and verdicts that the running model gives for that key.** They're worked out again before an answer is filed, and each time that a filed one is given for a query. It's proved that the handler returns no answer, and no route files one, that fails this check. `GET /answers/ID` isn't checked, since it shows an answer as it was given.
 
 ## What's checked at each build
-- The model's version changes when its results do, as far as the samples in src/model.stet show (see The model). A change that affects only other stacks would be missed.
+- The model's version changes when its results do, as far as the samples in src/model.stet show (see The model). A change that affects only other stacks would be missed, and then the check above refuses the stale answers.
 
 ## What's only tested
 - The racking and uplift figures themselves, and their rounding. They're compared with a hand-worked case, and with a plain model that rolls both ways, on generated queries and at the ends of every range. That model makes the same assumptions, and nothing has been compared with a real ship's lashing manual.

@@ -2,7 +2,8 @@
 //
 // Answers are filed for good, so a model that gives other figures or verdicts needs another
 // version, or stacks that were asked about before would keep their old ones. The build sees to
-// that: it assesses some sample stacks, and looks up the fingerprint of what it gets.
+// that: it assesses some sample stacks, and looks up the fingerprint of what it gets. If the
+// samples miss a change, `State.answer_for` refuses the answers that it has made stale.
 import codec
 import json
 import random
@@ -43,7 +44,8 @@ fn sample_keys() -> List<Key> {
   keys
 }
 
-// Each number is drawn from its range, divided by `shrink`. At 25, that's like a real stack.
+// Each number is drawn from its range, divided by `shrink`. At 25, that's like a real stack within
+// 4 m of the centreline.
 fn random_key(edit rng: random.Rng, tiers: Size, shrink: Int) -> Key {
   Query {
     tier_weights_t: List.filled_by(tiers, _ => Tonnes.units(rng.between(1, 1_000_000 / shrink))),

@@ -32,17 +32,6 @@ AnswerIndexes is store.Indexes<Slot, Answer> {
   fn add_keys(edit self, _slot: Slot, answer: Answer) { @id.add_unique(answer.id) }
 }
 
-// Whether each answer from this version of the model has the assessment of its own key.
-pub spec fn State.is_valid(self) -> Bool {
-  every slot: Slot {
-    if @answers.row(slot) is some(filed) and filed.model_version == model_version {
-      if assess(filed.key) returns fresh { filed.assessment == fresh }
-    }
-  }
-}
-
-pub proof fn new_state_is_valid() { claim State {}.is_valid() }
-
 pub const database = saved_state.Database<State>.new()
 
 // An answer from another version of the model is never reused, though its id still finds it.
@@ -107,9 +96,5 @@ pub State is saved_state.Stored {
 
     kept_assessments = tx.keeps_rule("a new answer is this model's for its key", is_assessed)
     proved require kept_assessments
-
-    if not tx.skips_proof {
-      proved require if before.is_valid() { after.is_valid() }
-    }
   }
 }
