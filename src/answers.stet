@@ -38,10 +38,11 @@ fn ask(_: Anyone<NoLimit>, request: Request, query: Query) -> Answer {
   // It has the forces and verdicts that this build works out for that key, whatever is on file.
   claim if succeeds { result.assessment == lashing.assess(query.canonical()) }
 
-  // It was either found on file, or returned by a change that has been saved.
+  // It was either found on file, or filed by a change that has been saved.
   claim if succeeds {
     (any State.answer_for(_, _) returned found { found == result })
-      or any saved_state.Database<State>.change<Answer>(_, _) returned saved { saved == result }
+      or ((any State.file(_, _) returned filed { filed == result })
+        and any saved_state.Database<State>.change<Answer>(_, _) returned saved { saved == result })
   }
 
   key = query.canonical()
