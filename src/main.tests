@@ -186,6 +186,18 @@ test "while the disk is full, filed answers are still given, and new ones are re
   })
 }
 
+test "a server that restarts on a full disk still gives its filed answers" {
+  scenarios.run(main, () => {
+    first = ask(query())
+    set_disk_fault(:full)
+    kill()
+    start([])
+    expect ask(query(row: "-5")).body == first.body
+    expect anonymous().get("/answers/{first.text_at("id")}").body == first.body
+    expect ask(query(gm: "3")).status() == 507
+  })
+}
+
 test "whatever fails, an answer that was given is given again" {
   scenarios.run(main, () => {
     first = simulate(() => ask(query()))
