@@ -64,7 +64,7 @@ These hold for every query that's accepted:
 - Two queries have the same key just when their tier weights, stack heights and metacentric heights are equal, and their rows are the same or mirrored. So different metacentric heights never have the same key.
 - Working out the forces and the verdicts always ends, and never panics.
 - Each tier reports the racking and uplift that were worked out for it. Whether those figures are right is only tested.
-- A tier is lifting just when its reported uplift exceeds the weight of the query's tiers from it up.
+- A tier is lifting just when its reported uplift, which is rounded to the newton, exceeds the weight of the query's tiers from it up.
 - A tier's corner pull is a quarter of its reported uplift's excess over its reported weight above, rounded up to the newton, or zero if there's no excess.
 - A tier is marked as over a limit just when its reported racking is over 150 kN, or its corner pull is over 250 kN. `limit_exceeded` is true just when some tier is.
 - No route changes or removes a filed answer, or files one under a key other than the one that it shows. This is also checked at every write.

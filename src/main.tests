@@ -54,6 +54,7 @@ test "mirrored rows and equal tier weights share one answer" {
     expect port_side.status() == 200
     expect ask(query(row: "5")).body == port_side.body
     expect ask(query(weights: "[24.0,2e1,12.000]")).body == port_side.body
+    expect ask(query(weights: `["24",20,12]`, gm: `"1.5"`)).body == port_side.body
   })
 }
 
