@@ -2,7 +2,7 @@
 //
 // The vessel rolls both ways, and the worse way for a stack is the one that raises its row. So only
 // the row's distance from the centreline matters, and that's all that a key has.
-import ./stack { Key, MetacentricHeight, Query, Tonnes, is_same_or_mirrored }
+import ./stack { Key, Kilonewtons, MetacentricHeight, Query, Tonnes, is_same_or_mirrored }
 
 type Acceleration = Decimal(2)  // m/s²
 const gravity: Acceleration = 9.81
@@ -17,8 +17,6 @@ const roll_sine = roll.sin()
 const roll_cosine = roll.cos()
 
 const corner_spacing_m = 2.259  // across an ISO container's end
-
-pub type Kilonewtons = Decimal(3)
 
 pub data TierForces {
   racking_kn: Kilonewtons,  // across the top of each of the tier's two end frames

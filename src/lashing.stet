@@ -3,8 +3,8 @@
 // Each verdict is drawn from the rounded figures beside it, so a planner can check it by eye.
 import json { Json }
 import server/store
-import ./forces { Kilonewtons, TierForces, tier_forces }
-import ./stack { Key }
+import ./forces { TierForces, tier_forces }
+import ./stack { Key, Kilonewtons }
 
 // The usual working limits for an ISO container's end frame, and for a twistlock in tension.
 pub const racking_limit: Kilonewtons = 150

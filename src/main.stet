@@ -12,9 +12,11 @@ import server/saved_state
 import server/saved_state_disk
 import ./answers
 import ./state { database }
+import ./vessels
 
 fn add_routes(edit router: http.Router<()>) {
   answers.add_routes(edit router)
+  vessels.add_routes(edit router)
   router.health("/healthz", () => true)
 }
 

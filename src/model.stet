@@ -8,9 +8,9 @@ import codec
 import json
 import random
 import sha256
-import ./forces { Kilonewtons, TierForces }
+import ./forces { TierForces }
 import ./lashing { Tier, assess, corner_pull_limit, judge, racking_limit }
-import ./stack { Key, MetacentricHeight, Metres, Query, Tonnes }
+import ./stack { Key, Kilonewtons, MetacentricHeight, Metres, Query, Tonnes }
 
 // Each version's fingerprint, from version 1 on. Add a new one at the end, and never edit or remove
 // one, since answers are on file under its position.

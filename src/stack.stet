@@ -6,6 +6,8 @@ import json { Json }
 
 pub type Tonnes = Decimal(3)
 pub type Metres = Decimal(3)
+pub type Degrees = Decimal(3)
+pub type Kilonewtons = Decimal(3)
 
 // The upper limits are far beyond any ship's. They keep rows small, and catch a wrong unit.
 pub type TierWeight = Tonnes where 0 < it <= 1_000
@@ -15,6 +17,11 @@ pub type StackHeight = Metres where 0 < it <= 1_000
 
 // 17 places hold any double from 0.1 up, in its shortest form. A finer number is refused.
 pub type MetacentricHeight = Decimal(17) where 0 < it <= 90
+
+pub type RollAngle = Degrees where 5 <= it <= 45
+pub type RollRadius = Metres where 4 <= it <= 40  // the radius of gyration
+pub type DeckHeight = Metres where 0 <= it <= 50  // above the roll axis
+pub type ForceLimit = Kilonewtons where 1 <= it <= 5_000
 
 pub data Query is Json {
   tier_weights_t: TierWeights,  // from the bottom tier up

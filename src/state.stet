@@ -1,10 +1,11 @@
-// The filed answers, and the rules that every change to them follows.
+// The filed answers and vessels, and the rules that every change to them follows.
 import json { Json }
 import server/saved_state { Tx }
 import server/store
 import ./lashing { Assessment, assess }
 import ./model { model_version }
 import ./stack { Key }
+import ./vessel { Filing, Vessel, VesselName }
 
 pub data Answer is Json { id: Text, model_version: Int, key: Key, assessment: Assessment }
 
@@ -18,10 +19,12 @@ fn Answer.is_current(self) -> Bool {
   @model_version == model.model_version and @assessment == assess(@key)
 }
 
-// Each new metacentric height adds answers and none is removed, so the table is on disk.
+// Anyone can add answers and vessels, and none is removed, so the tables are on disk.
 pub type State {
   // by key text
   pub answers: store.Table<Slot, Answer, store.OnDisk, AnswerIndexes> = store.Table(),
+  // by name
+  pub vessels: store.Table<Text, Vessel, store.OnDisk> = store.Table(),
 }
 
 pub State is store.Tables
@@ -72,10 +75,23 @@ pub fn State.file(edit self, take answer: Answer) -> Answer {
   answer
 }
 
+// Returns the vessel that's now on file, or none if the filing is a change to some other revision.
+pub fn State.file_vessel(edit self, name: VesselName, filing: Filing) -> Vessel? {
+  filed = @vessels.get(name)
+  if filed is some(present) and present == filing.as_vessel(name, present.revision) {
+    return present
+  }
+
+  if filing.replaces != (filed?.revision else 0) { return none }
+  revised = filing.as_vessel(name, filing.replaces + 1)
+  @vessels.put(name, revised)
+  revised
+}
+
 pub State is saved_state.Stored {
   fn rules(before: State, after: State, edit tx: Tx) {
     // A new table won't compile until it's listed here.
-    State { answers } = after
+    State { answers, vessels } = after
 
     none_changed = answers.all_old_rows(before.answers, _ => false)
     kept_answers = tx.keeps_rule("a filed answer is never changed or removed", none_changed)
@@ -96,5 +112,25 @@ pub State is saved_state.Stored {
 
     kept_assessments = tx.keeps_rule("a new answer is this model's for its key", is_assessed)
     proved require kept_assessments
+
+    none_removed = vessels.all_changes(before.vessels, (_, _, filed) => filed is not none)
+    kept_vessels = tx.keeps_rule("a vessel is never removed", none_removed)
+    proved require kept_vessels
+
+    under_own_name = vessels.all_changes(before.vessels, (name, _, filed) => {
+      revised = filed else return true
+      name == revised.name
+    })
+
+    kept_names = tx.keeps_rule("a vessel is filed under its own name", under_own_name)
+    proved require kept_names
+
+    counts_up = vessels.all_changes(before.vessels, (_, earlier, filed) => {
+      revised = filed else return true
+      revised.revision - 1 == (earlier?.revision else 0)
+    })
+
+    kept_revisions = tx.keeps_rule("each change to a vessel adds one to its revision", counts_up)
+    proved require kept_revisions
   }
 }

@@ -2,7 +2,8 @@
 import sim
 import tasks
 import ./lashing
-import ./stack { MetacentricHeight, Query }
+import ./stack { MetacentricHeight, Query, RollAngle }
+import ./vessel { Bay, Revision, RevisionSeen }
 
 fn sample_answer(id: Str, metacentric_height_m: MetacentricHeight = 1.5) -> Answer {
   query = Query { tier_weights_t: [20], row_offset_m: 5, stack_height_m: 2.6, metacentric_height_m }
@@ -14,10 +15,12 @@ fn sample_answer(id: Str, metacentric_height_m: MetacentricHeight = 1.5) -> Answ
   }
 }
 
-// Returns whether the rules allow `change` to a state that has the answer "first".
+// Returns whether the rules allow `change` to a state that has the answer "first", and
+// revision 1 of the vessel "skua".
 fn is_allowed(change: fn(edit State)) -> Bool {
   var before = State {}
   _ = before.file(sample_answer("first"))
+  _ = before.file_vessel("skua", sample_filing(0))
   var after = copy before, tx = saved_state.fake_tx("", Moment.epoch())
   change(edit after)
   saved_state.run_rules(before, after, edit tx)
@@ -92,4 +95,28 @@ test "an answer that another model filed under this version isn't given for a ne
   state.answers.insert(stale.slot(), stale)
   expect tasks.isolated(() => state.answer_for(stale.key)) fails tasks.StopReport { .. }
   expect state.answer_with_id("stale") == stale
+}
+
+fn sample_filing(replaces: RevisionSeen, roll_degrees: RollAngle = 28) -> Filing {
+  bay = Bay { bay: 2, deck_height_m: 7.5, racking_limit_kn: 150, corner_pull_limit_kn: 250 }
+  Filing { replaces, roll_degrees, roll_radius_m: 9.75, breadth_m: 25, bays: [bay] }
+}
+
+fn sample_vessel(name: VesselName, revision: Revision) -> Vessel {
+  sample_filing(0, roll_degrees: 20).as_vessel(name, revision)
+}
+
+test "a vessel is never removed" { expect not is_allowed(state => state.vessels.remove("skua")) }
+
+test "a vessel is filed under its own name" {
+  expect is_allowed(state => state.vessels.put("tern", sample_vessel("tern", 1)))
+  expect not is_allowed(state => state.vessels.put("tern", sample_vessel("petrel", 1)))
+}
+
+test "a vessel starts at revision 1, and each change adds one" {
+  expect not is_allowed(state => state.vessels.put("tern", sample_vessel("tern", 2)))
+  for revision in 1..=3 {
+    expect is_allowed(state => state.vessels.put("skua", sample_vessel("skua", revision)))
+      == (revision == 2)
+  }
 }

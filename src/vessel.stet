@@ -1,0 +1,55 @@
+// A planner's own vessel, as it's sent and as it's kept.
+import json { Json }
+import ./stack { DeckHeight, ForceLimit, Metres, RollAngle, RollRadius }
+
+pub type VesselName = Text
+  where 1 <= it.size <= 40 and it.bytes.all(c => c is 'a'..='z' | '0'..='9' | '-'),
+    "must be 1 to 40 lower-case letters, digits and hyphens"
+
+pub type Revision = Int where it >= 1
+pub type Breadth = Metres where 5 <= it <= 100
+pub type BayNumber = Int where 1 <= it <= 999
+
+pub data Bay is Json {
+  bay: BayNumber,
+  deck_height_m: DeckHeight,
+  racking_limit_kn: ForceLimit,
+  corner_pull_limit_kn: ForceLimit,
+}
+
+pub type Bays = List<Bay>
+  where 1 <= it.size <= 100 and Set.of(it.map(each => each.bay)).size == it.size,
+    "must have 1 to 100 bays, with no bay repeated"
+
+pub type RisingBays = List<Bay> where every at in 1..it.size { it[at - 1].bay < it[at].bay }
+
+pub type RevisionSeen = Int where it >= 0  // 0 for a new vessel
+
+// What a planner sends to file or revise a vessel.
+pub data Filing is Json {
+  replaces: RevisionSeen,
+  roll_degrees: RollAngle,
+  roll_radius_m: RollRadius,
+  breadth_m: Breadth,
+  bays: Bays,
+}
+
+pub data Vessel is Json {
+  name: VesselName,
+  revision: Revision,
+  roll_degrees: RollAngle,
+  roll_radius_m: RollRadius,
+  breadth_m: Breadth,
+  bays: RisingBays,
+}
+
+pub fn Filing.as_vessel(self, name: VesselName, revision: Revision) -> Vessel {
+  Vessel {
+    name,
+    revision,
+    roll_degrees: @roll_degrees,
+    roll_radius_m: @roll_radius_m,
+    breadth_m: @breadth_m,
+    bays: @bays.sorted_by(each => each.bay),
+  }
+}

@@ -1,0 +1,32 @@
+// The routes that file and show a planner's vessels.
+import error
+import server/http { Anyone, NoLimit, Request, WithSlashes }
+import server/rules
+import server/verbs { Verbs }
+import ./state { database }
+import ./vessel { Filing, Vessel, VesselName }
+
+pub fn add_routes(edit router: http.Router<()>) {
+  router.write("PUT /vessels/:name*", file)
+  router.read("GET /vessels/:name*", show)
+}
+
+// A filing that's sent twice equals what's on file, so this needs no idempotency key.
+fn file(_: Anyone<NoLimit>, name: WithSlashes, filing: Filing) -> Vessel {
+  // Any bad name has to get a 400 that names its field, which the router wouldn't give.
+  valid_name = error.check_field(
+    "name",
+    VesselName.of(name.text),
+    "must be 1 to 40 lower-case letters, digits and hyphens",
+  )
+
+  database.change(rules.no_caller(), (state, _) => {
+    state.file_vessel(valid_name, filing)
+      else fail error.with_field(error.conflict("isn't the present revision"), "replaces")
+  })
+}
+
+fn show(_: Anyone, request: Request, name: WithSlashes) -> Vessel {
+  valid_name = error.found(VesselName.of(name.text))
+  error.found(database.read(request, state => state.vessels.get(valid_name)))
+}
