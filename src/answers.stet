@@ -8,7 +8,8 @@ import server/saved_state
 import server/verbs { Verbs }
 import ./lashing { Assessment }
 import ./model { model_version }
-import ./stack { Key, Query }
+import ./question { Question }
+import ./stack { Key }
 import ./state { database, Answer, State }
 
 // A plan's repeated stacks tend to arrive together, before the first of their answers is on file.
@@ -29,14 +30,14 @@ pub fn add_routes(edit router: http.Router<()>) {
 }
 
 // A query that's sent twice finds its own answer on file, so this needs no idempotency key.
-fn ask(_: Anyone<NoLimit>, request: Request, query: Query) -> Answer {
+fn ask(_: Anyone<NoLimit>, request: Request, question: Question) -> Answer {
   // A query gets an answer for its own key, whether that's new or was on file.
   claim if succeeds {
-    result.key == query.canonical() and result.model_version == model_version
+    result.key == question.key_with(none) and result.model_version == model_version
   }
 
   // It has the forces and verdicts that this build works out for that key, whatever is on file.
-  claim if succeeds { result.assessment == lashing.assess(query.canonical()) }
+  claim if succeeds { result.assessment == lashing.assess(question.key_with(none)) }
 
   // It was either found on file, or filed by a change that has been saved.
   claim if succeeds {
@@ -45,7 +46,7 @@ fn ask(_: Anyone<NoLimit>, request: Request, query: Query) -> Answer {
         and any saved_state.Database<State>.change<Answer>(_, _) returned saved { saved == result })
   }
 
-  key = query.canonical()
+  key = question.key_with(none)
   if database.read(request, state => state.answer_for(key)) is some(filed) { return filed }
 
   assessment = settings.Given<Assessments>.get().ask(key)

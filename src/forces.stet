@@ -7,15 +7,6 @@ import ./stack { Key, Kilonewtons, MetacentricHeight, Query, Tonnes, is_same_or_
 type Acceleration = Decimal(2)  // m/s²
 const gravity: Acceleration = 9.81
 
-// A query doesn't describe the vessel, so these are assumed (NOTES.md).
-const roll_degrees = 22.0
-const roll_radius_m = 15.6  // the radius of gyration, which is 0.39 of a 40 m beam
-const deck_above_roll_axis_m = 12.0
-
-const roll = roll_degrees.to_radians()
-const roll_sine = roll.sin()
-const roll_cosine = roll.cos()
-
 const corner_spacing_m = 2.259  // across an ISO container's end
 
 pub data TierForces {
@@ -31,14 +22,18 @@ Force is vector
 // Returns the force on one tonne that's `height_m` above the deck in the key's row.
 fn force_per_tonne(key: Key, height_m: F64) -> Force {
   proved require 0.0 <= height_m <= 1_001.0
-  claim 0.0 <= result.transverse <= 1_500.0 and 0.0 <= result.vertical <= 150.0
+  claim 0.0 <= result.transverse <= 46_000.0 and 0.0 <= result.vertical <= 4_600.0
 
+  particulars = key.particulars_or_assumed()
+  roll = F64(particulars.roll_degrees).to_radians()
+  roll_radius_m = F64(particulars.roll_radius_m)
+  deck_height_m = F64(particulars.deck_height_m)
   g = F64(gravity)
-  from_tilt = Force { transverse: roll_sine, vertical: 1.0 - roll_cosine } * g
+  from_tilt = Force { transverse: roll.sin(), vertical: 1.0 - roll.cos() } * g
 
   // The roll is harmonic, so a stiffer vessel swings back harder. This is in radians per second².
   swing = roll * g * as_float(key.metacentric_height_m) / (roll_radius_m * roll_radius_m)
-  lever = Force { transverse: deck_above_roll_axis_m + height_m, vertical: F64(key.row_offset_m) }
+  lever = Force { transverse: deck_height_m + height_m, vertical: F64(key.row_offset_m) }
   from_tilt + lever * swing
 }
 
@@ -87,19 +82,19 @@ pub fn tier_forces(key: Key) -> List<TierForces> {
 
     // Each tier adds only so much, so no sum overflows, and every force fits in Kilonewtons.
     invariant mass == weights[at..].sum() and 0 <= mass.units <= (weights.size - at) * 1_000_000
-    invariant from_above.transverse <= 2e8 and from_above.vertical <= 2e7 and tipping_moment <= 3e13
-    invariant 0.0 <= from_above.transverse <= F64(weights.size - at) * 1.6e6
-    invariant 0.0 <= from_above.vertical <= F64(weights.size - at) * 1.6e5
-    invariant 0.0 <= tipping_moment <= F64(weights.size - at) * 2.5e11
+    invariant from_above.transverse <= 5e9 and from_above.vertical <= 5e8 and tipping_moment <= 7e14
+    invariant 0.0 <= from_above.transverse <= F64(weights.size - at) * 4.8e7
+    invariant 0.0 <= from_above.vertical <= F64(weights.size - at) * 4.8e6
+    invariant 0.0 <= tipping_moment <= F64(weights.size - at) * 6e12
 
     prove 0.0 <= F64(at) + 0.5 <= F64(weights.size) <= 100.0
     own = force_per_tonne(key, (F64(at) + 0.5) * tier_height_m) * F64(weight)
-    prove 0.0 <= own.transverse <= 1.51e6 and 0.0 <= own.vertical <= 1.51e5
+    prove 0.0 <= own.transverse <= 4.61e7 and 0.0 <= own.vertical <= 4.61e6
 
     // Half of a tier's own force goes straight into its floor, and doesn't rack it.
     shear = from_above.transverse + own.transverse / 2.0
-    prove 0.0 <= shear <= 2.1e8
-    prove 0.0 <= shear * tier_height_m <= 2.2e11
+    prove 0.0 <= shear <= 5.1e9
+    prove 0.0 <= shear * tier_height_m <= 5.3e12
     tipping_moment += shear * tier_height_m
     from_above += own
     mass += weight
@@ -118,8 +113,8 @@ pub fn tier_forces(key: Key) -> List<TierForces> {
 // weight, and always does then.
 fn weight_of(mass: Tonnes) -> Kilonewtons { Kilonewtons.units(mass.units * gravity.units / 100) }
 
-// A tie goes to the even newton. `Kilonewtons.from_float` does the same, but a proof can't see that
-// it gives a result.
+// A tie goes to the even newton. `Kilonewtons.from_float` does the same below 2^39 kN, but a proof
+// can't see that it gives a result.
 fn to_nearest_newton(kilonewtons: F64) -> Kilonewtons {
   proved require 0.0 <= kilonewtons <= 1e15
   claim never panics

@@ -1,21 +1,26 @@
 import math { pi }
 import random
-import ./stack { MetacentricHeight, TierWeight }
+import ./stack { MetacentricHeight, Particulars, TierWeight, assumed }
 
 // A plain model of the racking and the uplift at one tier, in kN. It keeps the row's sign, rolls
 // the vessel both ways, and balances the stack's bottom corners afresh for each tier.
 fn model(query: Query, tier: Int) -> (F64, F64) {
   count = query.tier_weights_t.size
   height = F64(query.stack_height_m) / F64(count)
-  period = 2.0 * pi * 15.6 / (9.81 * F64(query.metacentric_height_m)).sqrt()
+  (degrees, radius, deck) = match query.particulars {
+    some(own) => (F64(own.roll_degrees), F64(own.roll_radius_m), F64(own.deck_height_m))
+    none => (22.0, 15.6, 12.0)
+  }
+
+  period = 2.0 * pi * radius / (9.81 * F64(query.metacentric_height_m)).sqrt()
   var racking = 0.0, uplift = 0.0
 
-  for to_starboard in [22.0 * pi / 180.0, -22.0 * pi / 180.0] {
+  for to_starboard in [degrees * pi / 180.0, -degrees * pi / 180.0] {
     angular = to_starboard * (2.0 * pi / period).powi(2)
     var sideways = 0.0, downward = 0.0, moment = 0.0, weight = 0.0
     for at in tier..count {
       mass = F64(query.tier_weights_t[at])
-      push = mass * (9.81 * to_starboard.sin() + angular * (12.0 + height * (F64(at) + 0.5)))
+      push = mass * (9.81 * to_starboard.sin() + angular * (deck + height * (F64(at) + 0.5)))
       sideways += if at == tier { push / 2.0 } else { push }
       moment += push * height * (F64(at - tier) + 0.5)
       downward += mass * (9.81 * to_starboard.cos() + angular * F64(query.row_offset_m))
@@ -61,6 +66,14 @@ test "the forces are right at the ends of every range" {
   }
 
   expect agrees_with_model(query)
+  particulars = Particulars {
+    ..assumed,
+    roll_degrees: each(5, 45),
+    roll_radius_m: each(4, 40),
+    deck_height_m: each(0, 50),
+  }
+
+  expect agrees_with_model(Query { ..query, particulars })
 }
 
 // The swing is 0.0232172 rad/s², and the box's centre is 13.3 m above the roll axis. So each tonne
@@ -95,8 +108,22 @@ test "a force is rounded to the nearest newton, and a tie to the even one" {
   expect to_nearest_newton(150.0015) == 150.002
 }
 
-// No query has a force of 10^11 kN.
-type Newtons = Int where 1 <= it < 100_000_000_000_000
+// No query has a force of 2 × 10^12 kN.
+type AnyNewtons = Int where 1 <= it < 2_000_000_000_000_000
+
+test "a force of any size is rounded to the nearest newton, and a tie to the even one" (
+  newtons: AnyNewtons,
+) {
+  tie = (F64(newtons) + 0.5) / 1_000.0
+  expect to_nearest_newton(F64(newtons) / 1_000.0).units == newtons
+  expect to_nearest_newton(F64.from_bits(tie.bits() - 1)).units == newtons
+  expect to_nearest_newton(tie).units == newtons + newtons % 2
+  expect to_nearest_newton(F64.from_bits(tie.bits() + 1)).units == newtons + 1
+}
+
+// std rounds the digits that a float prints as. From 2^39 kN, floats are over a tenth of a newton
+// apart, so a tie may not print as one, and std can't be the judge.
+type Newtons = Int where 1 <= it < 549_755_813_888_000
 
 test "a force is rounded as std rounds it, on and beside a whole or half newton" (
   newtons: Newtons,

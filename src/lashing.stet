@@ -4,11 +4,7 @@
 import json { Json }
 import server/store
 import ./forces { TierForces, tier_forces }
-import ./stack { Key, Kilonewtons }
-
-// The usual working limits for an ISO container's end frame, and for a twistlock in tension.
-pub const racking_limit: Kilonewtons = 150
-pub const corner_pull_limit: Kilonewtons = 250
+import ./stack { Key, Kilonewtons, Particulars }
 
 pub type Tier {
   pub readonly racking_kn: Kilonewtons,
@@ -28,11 +24,12 @@ pub type Assessment { pub readonly limit_exceeded: Bool, pub readonly tiers: Lis
 pub Assessment is Json, store.Row
 pub Tier is Json, store.Row
 
-pub fn judge(forces: TierForces) -> Tier {
+pub fn judge(forces: TierForces, particulars: Particulars) -> Tier {
   claim reports(result, forces)
   claim pulls_a_quarter_of_its_excess(result)
-  claim result.racking_limit_exceeded == (result.racking_kn > 150)
-  claim result.corner_pull_limit_exceeded == (result.corner_pull_kn > 250)
+  claim result.racking_limit_exceeded == (result.racking_kn > particulars.racking_limit_kn)
+  claim result.corner_pull_limit_exceeded
+    == (result.corner_pull_kn > particulars.corner_pull_limit_kn)
   claim (result.corner_pull_kn > 0) == result.lifting
 
   TierForces { racking_kn, uplift_kn, weight_above_kn } = forces
@@ -47,12 +44,16 @@ pub fn judge(forces: TierForces) -> Tier {
     weight_above_kn,
     corner_pull_kn,
     lifting,
-    racking_limit_exceeded: racking_kn > racking_limit,
-    corner_pull_limit_exceeded: corner_pull_kn > corner_pull_limit,
+    racking_limit_exceeded: racking_kn > particulars.racking_limit_kn,
+    corner_pull_limit_exceeded: corner_pull_kn > particulars.corner_pull_limit_kn,
   }
 }
 
 pub fn assess(key: Key) -> Assessment {
+  // The limits are the key's own, or the usual ones if it has no particulars.
+  spec racking_limit = key.particulars?.racking_limit_kn else 150
+  spec pull_limit = key.particulars?.corner_pull_limit_kn else 250
+
   claim never panics
   claim terminates
   claim result.tiers.size == key.tier_weights_t.size
@@ -63,17 +64,18 @@ pub fn assess(key: Key) -> Assessment {
 
   // Each tier says which of the limits it's over.
   claim every tier in result.tiers {
-    tier.racking_limit_exceeded == (tier.racking_kn > 150)
-      and tier.corner_pull_limit_exceeded == (tier.corner_pull_kn > 250)
+    tier.racking_limit_exceeded == (tier.racking_kn > racking_limit)
+      and tier.corner_pull_limit_exceeded == (tier.corner_pull_kn > pull_limit)
   }
 
-  // A stack passes just when no end frame takes over 150 kN, and no corner over 250 kN.
+  // A stack passes just when no end frame and no corner takes more than its limit.
   claim result.limit_exceeded
-    == result.tiers.any(tier => tier.racking_kn > 150 or tier.corner_pull_kn > 250)
+    == result.tiers.any(tier => tier.racking_kn > racking_limit or tier.corner_pull_kn > pull_limit)
 
   // The same holds without the rounded corner pull, since the excess is shared by four corners.
   claim result.limit_exceeded == result.tiers.any(
-    tier => tier.racking_kn > 150 or tier.uplift_kn - tier.weight_above_kn > 1_000
+    tier => tier.racking_kn > racking_limit
+      or tier.uplift_kn - tier.weight_above_kn > pull_limit * 4
   )
 
   // Nothing is said to lift while the tiers from it up outweigh its uplift. A kilogram is 9.81 N.
@@ -81,7 +83,8 @@ pub fn assess(key: Key) -> Assessment {
     tier.lifting == (tier.uplift_kn.units * 100 > key.tier_weights_t[at..].sum().units * 981)
   }
 
-  tiers = tier_forces(key).map(judge)
+  particulars = key.particulars_or_assumed()
+  tiers = tier_forces(key).map(forces => judge(forces, particulars))
   limit_exceeded = tiers.any(tier => tier.racking_limit_exceeded or tier.corner_pull_limit_exceeded)
   Assessment { limit_exceeded, tiers }
 }

@@ -5,7 +5,7 @@ import server/scenarios {
   Reply, anonymous, becomes_true, kill, power_loss, set_disk_fault, start, wait,
 }
 import ./lashing
-import ./stack { Query }
+import ./stack { Query, assumed }
 
 with scenarios
 
@@ -139,6 +139,7 @@ test "a field that's missing, unknown or sent twice is refused" {
     expect ask(query().replace(`"row_offset_m":5,`, "")).status() == 400
     expect ask(query(gm: `1.5,"wind_m_per_s":40`)).status() == 400
     expect ask(query(gm: `1.5,"metacentric_height_m":3`)).status() == 400
+    expect ask(query(gm: "1.5,\"particulars\":{json.encode(assumed)}")).status() == 400
   })
 }
 
@@ -218,7 +219,7 @@ fn expect_answer_to(body: Str, reply: Reply) {
 
 test "any query gets its own key and that key's assessment" (sent: Query) {
   scenarios.run(main, () => {
-    body = json.encode(sent)
+    body = json.encode(Query { ..sent, particulars: none })
     expect_answer_to(body, ask(body))
   })
 }

@@ -9,8 +9,8 @@ import json
 import random
 import sha256
 import ./forces { TierForces }
-import ./lashing { Tier, assess, corner_pull_limit, judge, racking_limit }
-import ./stack { Key, Kilonewtons, MetacentricHeight, Metres, Query, Tonnes }
+import ./lashing { Tier, assess, judge }
+import ./stack { Key, Kilonewtons, MetacentricHeight, Metres, Particulars, Query, Tonnes, assumed }
 
 // Each version's fingerprint, from version 1 on. Add a new one at the end, and never edit or remove
 // one, since answers are on file under its position.
@@ -27,7 +27,7 @@ fn version_of(found: Str) -> Int {
 fn fingerprint() -> Text {
   var hash = sha256.Sha256.new()
   for key in sample_keys() { hash.add(json.encode(assess(key))) }
-  hash.add(json.encode(tiers_at_the_limits()))
+  hash.add(json.encode(tiers_at_the_limits(assumed)))
   codec.hex(hash.digest()[..8])
 }
 
@@ -58,18 +58,15 @@ fn random_key(edit rng: random.Rng, tiers: Size, shrink: Int) -> Key {
 }
 
 // No sample stack lands just on a limit, so these tiers do, or miss it by a newton.
-fn tiers_at_the_limits() -> List<Tier> {
+fn tiers_at_the_limits(particulars: Particulars) -> List<Tier> {
   weight_above_kn: Kilonewtons = 200
   var tiers = List<Tier>()
   for newtons in -1..=1 {
     nudge = Kilonewtons.units(newtons)
-    for excess in [nudge, corner_pull_limit * 4 + nudge] {
+    racking_kn = particulars.racking_limit_kn + nudge
+    for excess in [nudge, particulars.corner_pull_limit_kn * 4 + nudge] {
       uplift_kn = weight_above_kn + excess
-      tiers.push(judge(TierForces {
-        racking_kn: racking_limit + nudge,
-        uplift_kn,
-        weight_above_kn,
-      }))
+      tiers.push(judge(TierForces { racking_kn, uplift_kn, weight_above_kn }, particulars))
     }
   }
 

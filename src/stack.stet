@@ -23,12 +23,34 @@ pub type RollRadius = Metres where 4 <= it <= 40  // the radius of gyration
 pub type DeckHeight = Metres where 0 <= it <= 50  // above the roll axis
 pub type ForceLimit = Kilonewtons where 1 <= it <= 5_000
 
+// All that the forces and verdicts take from a vessel and its bay.
+pub data Particulars is Json {
+  roll_degrees: RollAngle,
+  roll_radius_m: RollRadius,
+  deck_height_m: DeckHeight,
+  racking_limit_kn: ForceLimit,
+  corner_pull_limit_kn: ForceLimit,
+}
+
+// These stand in when a query names no vessel. The roll radius is 0.39 of a 40 m beam, and the
+// limits are the usual ones for an ISO container's end frame, and for a twistlock in tension.
+pub const assumed = Particulars {
+  roll_degrees: 22,
+  roll_radius_m: 15.6,
+  deck_height_m: 12,
+  racking_limit_kn: 150,
+  corner_pull_limit_kn: 250,
+}
+
 pub data Query is Json {
   tier_weights_t: TierWeights,  // from the bottom tier up
   row_offset_m: RowOffset,      // from the centreline, and negative to port
   stack_height_m: StackHeight,
   metacentric_height_m: MetacentricHeight,
+  particulars: Particulars? = none,  // none if no vessel was named, and then left out of the JSON
 }
+
+pub fn Query.particulars_or_assumed(self) -> Particulars { @particulars else assumed }
 
 // A query in canonical form, which has its row on the starboard side.
 pub type Key = Query where it.row_offset_m >= 0
@@ -39,11 +61,12 @@ pub fn Query.canonical(self) -> Key { Query { ..self, row_offset_m: @row_offset_
 // two different keys can't collide.
 pub fn Query.key_text(self) -> Text { json.encode(@canonical()) }
 
-// Whether two queries are about the same stack on the same vessel, in one row or in mirrored rows.
+// Whether two queries have the same stack and particulars, in one row or in mirrored rows.
 pub spec fn is_same_or_mirrored(a: Query, b: Query) -> Bool {
   a.tier_weights_t == b.tier_weights_t
     and a.stack_height_m == b.stack_height_m
     and a.metacentric_height_m == b.metacentric_height_m
+    and a.particulars == b.particulars
     and (a.row_offset_m == b.row_offset_m or a.row_offset_m == -b.row_offset_m)
 }
 

@@ -27,3 +27,11 @@ test "the same weights in another order have another key" {
 test "metacentric heights that are the same double have different keys" {
   expect key_text_of("[20]", "5", "1.5") != key_text_of("[20]", "5", "1.50000000000000001")
 }
+
+test "a key's text ends with its particulars, even if they equal the assumed ones" {
+  plain = key_text_of("[20]", "5", "1.5")
+  expect Query { ..json.decode<Query>(plain), particulars: assumed }.key_text()
+    == plain.trim_suffix("}")
+      + `,"particulars":{"roll_degrees":22.000,"roll_radius_m":15.600,"deck_height_m":12.000,`
+      + `"racking_limit_kn":150.000,"corner_pull_limit_kn":250.000}}`
+}
