@@ -106,6 +106,7 @@ test "a force is rounded to the nearest newton, and a tie to the even one" {
   expect to_nearest_newton(0.0) == 0 and to_nearest_newton(150.00049) == 150
   expect to_nearest_newton(150.0005) == 150 and to_nearest_newton(150.00051) == 150.001
   expect to_nearest_newton(150.0015) == 150.002
+  expect to_nearest_newton(1_099_332_749_159.3725) == 1_099_332_749_159.372  // prints as .3726
 }
 
 // No query has a force of 2 × 10^12 kN.

@@ -10,11 +10,13 @@ import random
 import sha256
 import ./forces { TierForces }
 import ./lashing { Tier, assess, judge }
-import ./stack { Key, Kilonewtons, MetacentricHeight, Metres, Particulars, Query, Tonnes, assumed }
+import ./stack {
+  Degrees, Key, Kilonewtons, MetacentricHeight, Metres, Particulars, Query, Tonnes, assumed,
+}
 
 // Each version's fingerprint, from version 1 on. Add a new one at the end, and never edit or remove
 // one, since answers are on file under its position.
-const fingerprints: List<Text> = ["4c83f49f4b305867"]
+const fingerprints: List<Text> = ["4c83f49f4b305867-c398ea1d5cea3971"]
 
 pub const model_version: Int = version_of(fingerprint())
 
@@ -24,10 +26,17 @@ fn version_of(found: Str) -> Int {
   at + 1
 }
 
+// The first half is from the assumed vessel, and the second from the same stacks on other vessels.
 fn fingerprint() -> Text {
+  on_vessels = sample_keys_on_vessels()
+  bays = on_vessels.filter_map(key => key.particulars)
+  "{digest(sample_keys(), [assumed])}-{digest(on_vessels, bays)}"
+}
+
+fn digest(keys: [Key], bays: [Particulars]) -> Text {
   var hash = sha256.Sha256.new()
-  for key in sample_keys() { hash.add(json.encode(assess(key))) }
-  hash.add(json.encode(tiers_at_the_limits(assumed)))
+  for key in keys { hash.add(json.encode(assess(key))) }
+  for particulars in bays { hash.add(json.encode(tiers_at_the_limits(particulars))) }
   codec.hex(hash.digest()[..8])
 }
 
@@ -54,6 +63,22 @@ fn random_key(edit rng: random.Rng, tiers: Size, shrink: Int) -> Key {
     metacentric_height_m: MetacentricHeight.units(
       rng.between(1, 9_000_000_000_000_000_000 / shrink)
     ),
+  }
+}
+
+fn sample_keys_on_vessels() -> List<Key> {
+  var rng = random.new(2)
+  sample_keys().map(key => Query { ..key, particulars: random_particulars(edit rng) })
+}
+
+// Each figure is drawn from the whole of its range.
+fn random_particulars(edit rng: random.Rng) -> Particulars {
+  Particulars {
+    roll_degrees: Degrees.units(rng.between(5_000, 45_000)),
+    roll_radius_m: Metres.units(rng.between(4_000, 40_000)),
+    deck_height_m: Metres.units(rng.between(0, 50_000)),
+    racking_limit_kn: Kilonewtons.units(rng.between(1_000, 5_000_000)),
+    corner_pull_limit_kn: Kilonewtons.units(rng.between(1_000, 5_000_000)),
   }
 }
 
