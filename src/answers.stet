@@ -33,11 +33,17 @@ pub fn add_routes(edit router: http.Router<()>) {
 fn ask(_: Anyone<NoLimit>, request: Request, question: Question) -> Answer {
   // A query gets an answer for its own key, whether that's new or was on file.
   claim if succeeds {
-    result.key == question.key_with(none) and result.model_version == model_version
+    result.model_version == model_version
+      and any State.key_for(_, asked) returned key { asked == question and result.key == key }
+  }
+
+  claim if succeeds { result.key == question.key_with(result.key.particulars) }
+  claim if succeeds {
+    (result.key.particulars is none) == (question.vessel is none)
   }
 
   // It has the forces and verdicts that this build works out for that key, whatever is on file.
-  claim if succeeds { result.assessment == lashing.assess(question.key_with(none)) }
+  claim if succeeds { result.assessment == lashing.assess(result.key) }
 
   // It was either found on file, or filed by a change that has been saved.
   claim if succeeds {
@@ -46,7 +52,9 @@ fn ask(_: Anyone<NoLimit>, request: Request, question: Question) -> Answer {
         and any saved_state.Database<State>.change<Answer>(_, _) returned saved { saved == result })
   }
 
-  key = question.key_with(none)
+  // The vessel is read just once, and the key holds all that the answer takes from it. So a
+  // revision that lands after this can't leave the answer part old and part new.
+  key = database.read(request, state => state.key_for(question))
   if database.read(request, state => state.answer_for(key)) is some(filed) { return filed }
 
   assessment = settings.Given<Assessments>.get().ask(key)

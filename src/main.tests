@@ -2,7 +2,8 @@
 import json
 import tasks
 import server/scenarios {
-  Reply, anonymous, becomes_true, kill, power_loss, set_disk_fault, start, wait,
+  Reply, anonymous, becomes_true, count_writes_containing, kill, power_loss, set_disk_fault, start,
+  wait,
 }
 import ./lashing
 import ./stack { Query, assumed }
@@ -490,5 +491,120 @@ test "while the disk is full, a vessel can be read or sent again, but not change
     expect file("skua", feeder("1", roll: "20")).status() == 507
     expect file("skua", feeder()).body == first.body
     expect on_file("skua").body == first.body
+  })
+}
+
+// Asks about three tiers of 24 t. `place` is the JSON of the fields that name a vessel and a bay.
+fn ask_at(place: Str, row: Str = "-10") -> Reply { ask(query("[24,24,24]", row, gm: "1.5{place}")) }
+
+fn ask_in(name: Str, number: Int, row: Str = "-10") -> Reply {
+  ask_at(",\"vessel\":\"{name}\",\"bay\":{number}", row)
+}
+
+fn per_tier(reply: Reply, field: Str) -> List<Text> {
+  List.filled_by(3, at => reply.json_at("assessment.tiers.{at}.{field}"))
+}
+
+fn passes(reply: Reply) -> Bool { reply.json_at("assessment.limit_exceeded") == "false" }
+
+test "a stack is answered by its own vessel's roll, and its own bay's deck and limits" {
+  scenarios.run(main, () => {
+    _ = file("skua", feeder())
+    replies = [2, 6, 10, 14].map(number => ask_in("skua", number))
+    [usual, low, at_limits, weak] = replies else panic("there are four bays")
+    expect Set.of(replies.map(reply => reply.text_at("id"))).size == 4
+
+    expect per_tier(usual, "racking_kn") == ["165.217", "100.782", "33.987"]
+    expect per_tier(usual, "uplift_kn") == ["1518.219", "711.880", "202.185"]
+    expect per_tier(usual, "corner_pull_kn") == ["202.975", "60.250", "0.000"]
+    expect per_tier(usual, "racking_limit_exceeded") == ["true", "false", "false"]
+    expect not passes(usual)
+    expect usual.json_at("key")
+      == `{"tier_weights_t":[24.000,24.000,24.000],"row_offset_m":10.000,"stack_height_m":7.800,`
+        + `"metacentric_height_m":1.50000000000000000,"particulars":{"roll_degrees":28.000,`
+        + `"roll_radius_m":9.750,"deck_height_m":7.500,"racking_limit_kn":150.000,`
+        + `"corner_pull_limit_kn":250.000}}`
+
+    expect per_tier(low, "racking_kn")[0] == "159.543"
+    expect per_tier(low, "uplift_kn")[0] == "1471.204" and passes(low)
+
+    for field in ["racking_kn", "uplift_kn", "corner_pull_kn"] {
+      expect per_tier(at_limits, field) == per_tier(usual, field)
+      expect per_tier(weak, field) == per_tier(usual, field)
+    }
+
+    expect passes(at_limits) and not passes(weak)
+    expect per_tier(weak, "corner_pull_limit_exceeded") == ["true", "false", "false"]
+    expect per_tier(weak, "racking_limit_exceeded") == ["false", "false", "false"]
+  })
+}
+
+test "sister ships share an answer, but only for a row that fits the one that's named" {
+  scenarios.run(main, () => {
+    _ = file("skua", feeder())
+    _ = file("tern", feeder(breadth: "20", bays: [bay("30")]))
+    expect ask_in("tern", 30, row: "10").text_at("id") == ask_in("skua", 2).text_at("id")
+    for row in ["-10.001", "10.001"] {
+      expect ask_in("skua", 2, row).status() == 200
+      expect_refusal(ask_in("tern", 30, row), "row_offset_m")
+    }
+  })
+}
+
+test "a query that has no place on a vessel is refused by name, and files nothing" {
+  scenarios.run(main, () => {
+    _ = file("skua", feeder())
+    expect_refusal(ask_in("petrel", 2), "vessel")
+    expect_refusal(ask_in("Skua", 2), "vessel")
+    expect_refusal(ask_in("a".repeat(9_000), 2), "vessel")
+    expect_refusal(ask_at(`,"bay":2`), "vessel")
+    expect_refusal(ask_at(`,"vessel":null,"bay":null`), "vessel")
+    expect_refusal(ask_in("skua", 3), "bay")
+    expect_refusal(ask_in("skua", 1_000), "bay")
+    expect_refusal(ask_at(`,"vessel":"skua"`), "bay")
+    expect_refusal(ask_in("skua", 2, row: "12.501"), "row_offset_m")
+
+    // An answer is filed under its key's text, which begins like this.
+    expect count_writes_containing(`{"tier_weights_t":`) == 0
+    expect ask_in("skua", 2, row: "12.5").status() == 200
+    expect count_writes_containing(`{"tier_weights_t":`) > 0
+  })
+}
+
+test "a query without a vessel never shares with one that has the assumed particulars" {
+  scenarios.run(main, () => {
+    _ = file("assumed", feeder(roll: "22", radius: "15.6", bays: [bay(deck: "12")]))
+    plain = ask_at("")
+    named = ask_in("assumed", 2)
+    expect named.json_at("assessment") == plain.json_at("assessment")
+    expect named.text_at("id") != plain.text_at("id") and not plain.contains("particulars")
+  })
+}
+
+test "a revision changes later answers, keeps earlier ones, and can bring them back" {
+  scenarios.run(main, () => {
+    _ = file("skua", feeder())
+    _ = file("tern", feeder(breadth: "20", bays: [bay("30")]))
+    first = ask_in("skua", 2)
+
+    expect file("skua", feeder("1", roll: "20")).int_at("revision") == 2
+    expect file("skua", feeder("1", roll: "21")).status() == 409
+    gentler = ask_in("skua", 2)
+    expect gentler.text_at("id") != first.text_at("id")
+    expect per_tier(gentler, "racking_kn")[0] == "119.979" and passes(gentler)
+    expect anonymous().get("/answers/{first.text_at("id")}").body == first.body
+    expect ask_in("tern", 30).body == first.body
+
+    kill()
+    start([])
+    expect on_file("skua").int_at("revision") == 2
+    expect file("skua", feeder("2", breadth: "19.999")).int_at("revision") == 3
+    expect_refusal(ask_in("skua", 2), "row_offset_m")
+    expect file("skua", feeder("3")).int_at("revision") == 4
+    expect ask_in("skua", 2).body == first.body
+
+    expect file("skua", feeder("4", bays: [bay("3")])).int_at("revision") == 5
+    expect_refusal(ask_in("skua", 2), "bay")
+    expect ask_in("skua", 3).body == first.body
   })
 }

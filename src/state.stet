@@ -4,6 +4,7 @@ import server/saved_state { Tx }
 import server/store
 import ./lashing { Assessment, assess }
 import ./model { model_version }
+import ./question { Question }
 import ./stack { Key }
 import ./vessel { Filing, Vessel, VesselName }
 
@@ -36,6 +37,10 @@ AnswerIndexes is store.Indexes<Slot, Answer> {
 }
 
 pub const database = saved_state.Database<State>.new()
+
+pub fn State.key_for(self, question: Question) -> Key {
+  question.key(if question.vessel is some(name) { @vessels.get(name) } else { none })
+}
 
 // An answer from another version of the model is never reused, though its id still finds it.
 pub fn State.answer_for(self, key: Key) -> Answer? {

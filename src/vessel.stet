@@ -1,6 +1,6 @@
 // A planner's own vessel, as it's sent and as it's kept.
 import json { Json }
-import ./stack { DeckHeight, ForceLimit, Metres, RollAngle, RollRadius }
+import ./stack { DeckHeight, ForceLimit, Metres, Particulars, RollAngle, RollRadius, RowOffset }
 
 pub type VesselName = Text
   where 1 <= it.size <= 40 and it.bytes.all(c => c is 'a'..='z' | '0'..='9' | '-'),
@@ -52,4 +52,20 @@ pub fn Filing.as_vessel(self, name: VesselName, revision: Revision) -> Vessel {
     breadth_m: @breadth_m,
     bays: @bays.sorted_by(each => each.bay),
   }
+}
+
+// Returns none if the vessel has no such bay.
+pub fn Vessel.particulars(self, number: BayNumber) -> Particulars? {
+  found = try @bays.first_where(each => each.bay == number)
+  Particulars {
+    roll_degrees: @roll_degrees,
+    roll_radius_m: @roll_radius_m,
+    deck_height_m: found.deck_height_m,
+    racking_limit_kn: found.racking_limit_kn,
+    corner_pull_limit_kn: found.corner_pull_limit_kn,
+  }
+}
+
+pub fn Vessel.has_row(self, row_offset_m: RowOffset) -> Bool {
+  row_offset_m.abs() * 2 <= @breadth_m
 }
