@@ -6,7 +6,7 @@ import server/scenarios {
   wait,
 }
 import ./lashing
-import ./stack { Query, assumed }
+import ./stack { Degrees, Kilonewtons, Metres, Particulars, Query, assumed }
 
 with scenarios
 
@@ -211,9 +211,9 @@ test "whatever fails, an answer that was given is given again" {
 }
 
 // Checks a reply against the query that was sent, without the store, the cache or `canonical`.
-fn expect_answer_to(body: Str, reply: Reply) {
+fn expect_answer_to(body: Str, reply: Reply, particulars: Particulars? = none) {
   sent = json.decode<Query>(body)
-  key = Query { ..sent, row_offset_m: max(sent.row_offset_m, -sent.row_offset_m) }
+  key = Query { ..sent, particulars, row_offset_m: max(sent.row_offset_m, -sent.row_offset_m) }
   expect reply.json_at("key") == json.encode(key)
   expect reply.json_at("assessment") == json.encode(lashing.assess(key))
 }
@@ -606,5 +606,157 @@ test "a revision changes later answers, keeps earlier ones, and can bring them b
     expect file("skua", feeder("4", bays: [bay("3")])).int_at("revision") == 5
     expect_refusal(ask_in("skua", 2), "bay")
     expect ask_in("skua", 3).body == first.body
+  })
+}
+
+// A vessel whose bay 2 has these particulars, between two bays that don't.
+fn vessel_with(particulars: Particulars, replaces: Int = 0, breadth: Int = 25) -> Text {
+  Particulars { deck_height_m, racking_limit_kn, corner_pull_limit_kn, .. } = particulars
+  own = bay("2", "{deck_height_m}", "{racking_limit_kn}", "{corner_pull_limit_kn}")
+  bays = [bay("3", "1", "2", "3"), own, bay("1", "4", "5", "6")]
+  feeder(
+    "{replaces}",
+    "{particulars.roll_degrees}",
+    "{particulars.roll_radius_m}",
+    "{breadth}",
+    bays,
+  )
+}
+
+test "any stack in any bay gets its own key and that key's assessment, if its row fits" (
+  sent: Query,
+  particulars: Particulars,
+) {
+  scenarios.run(main, () => {
+    expect file("skua", vessel_with(particulars, breadth: 100)).status() == 200
+    body = json.encode(Query { ..sent, particulars: none })
+    reply = ask(body.replace("}", `,"vessel":"skua","bay":2}`))
+    if -50 <= sent.row_offset_m <= 50 {
+      expect_answer_to(body, reply, particulars)
+    } else {
+      expect_refusal(reply, "row_offset_m")
+    }
+  })
+}
+
+// Each design differs from `usual` in one figure, except `refitted`, which differs in all five.
+table Design | roll: Degrees | radius: Metres | deck: Metres | racking: Int | pull: Int {
+  usual      | 28            | 9.75           | 7.5          | 150          | 250
+  livelier   | 28.001        | 9.75           | 7.5          | 150          | 250
+  slower     | 28            | 9.751          | 7.5          | 150          | 250
+  higher     | 28            | 9.75           | 7.501        | 150          | 250
+  braced     | 28            | 9.75           | 7.5          | 170          | 250
+  weaker     | 28            | 9.75           | 7.5          | 150          | 200
+  refitted   | 20            | 12             | 5            | 160          | 300
+}
+
+fn Design.particulars(self) -> Particulars {
+  Particulars {
+    roll_degrees: @roll,
+    roll_radius_m: @radius,
+    deck_height_m: @deck,
+    racking_limit_kn: Kilonewtons(@racking),
+    corner_pull_limit_kn: Kilonewtons(@pull),
+  }
+}
+
+fn expect_answer_by(design: Design, reply: Reply) {
+  expect_answer_to(query("[24,24,24]", "-10"), reply, design.particulars())
+}
+
+type Ship = skua | tern
+data Build { design: Design, is_narrow: Bool }
+type FleetEvent = files(Ship, Build, is_stale: Bool) | asks(Ship) | crash | power_failure
+type FleetEvents = List<FleetEvent> where it.size <= 12
+
+test "the server agrees with a plain history of each vessel" (events: FleetEvents) {
+  scenarios.run(main, () => {
+    var histories = Map<Ship, List<Build>>(), given = Map<Design, Reply>()
+    for event in events {
+      match event {
+        :files(ship, build, is_stale) => {
+          edit history = histories.get_or_insert(ship, [])
+          replaces = if is_stale { (history.size - 1).abs() } else { history.size }
+          breadth = if build.is_narrow { 19 } else { 20 }
+          reply = file(ship.name, vessel_with(build.design.particulars(), replaces, breadth))
+          if history.last() != build and not is_stale { history.push(build) }
+          if history.last() == build {
+            expect reply.int_at("revision") == history.size
+          } else {
+            expect reply.status() == 409
+          }
+        }
+        :asks(ship) => {
+          reply = ask_in(ship.name, 2)
+          match histories.get_or_insert(ship, []).last() {
+            none => expect_refusal(reply, "vessel")
+            some(build) if build.is_narrow => expect_refusal(reply, "row_offset_m")
+            some(build) => {
+              expect_answer_by(build.design, reply)
+              for design, earlier in given {
+                expect (reply.text_at("id") == earlier.text_at("id")) == (design == build.design)
+              }
+
+              given[build.design] = reply
+            }
+          }
+        }
+        :crash => {
+          kill()
+          start([])
+        }
+        :power_failure => {
+          power_loss()
+          start([])
+        }
+      }
+
+      for _, reply in given {
+        expect anonymous().get("/answers/{reply.text_at("id")}").body == reply.body
+      }
+    }
+  })
+}
+
+test "a query that races a revision is wholly old or wholly new, and a later one is new" {
+  scenarios.run(main, () => {
+    _ = file("skua", vessel_with(Design.usual.particulars()))
+    if each(false, true) { _ = ask_in("skua", 2) }
+    (racing, later) = simulate(
+      only: [],
+      () => tasks.all(
+        () => tasks.map_index(2, _ => ask_in("skua", 2)),
+        () => {
+          expect file("skua", vessel_with(Design.refitted.particulars(), 1)).status() == 200
+          ask_in("skua", 2)
+        },
+      ),
+    )
+
+    expect_answer_by(:refitted, later)
+    for reply in racing {
+      is_old = reply.json_at("key.particulars.roll_degrees") == "28.000"
+      expect_answer_by(if is_old { :usual } else { :refitted }, reply)
+      expect anonymous().get("/answers/{reply.text_at("id")}").body == reply.body
+    }
+  })
+}
+
+test "whatever fails, no query is answered by a revision before one that was acknowledged" {
+  scenarios.run(main, () => {
+    _ = file("skua", vessel_with(Design.usual.particulars()))
+    first = ask_in("skua", 2)
+    (revised, next) = simulate(() => {
+      (file("skua", vessel_with(Design.refitted.particulars(), 1)), ask_in("skua", 2))
+    })
+
+    power_loss()
+    start([])
+    if revised.end is :status(200) {
+      if next.end is :status(200) { expect_answer_by(:refitted, next) }
+      expect_answer_by(:refitted, ask_in("skua", 2))
+    }
+
+    expect anonymous().get("/answers/{first.text_at("id")}").body == first.body
   })
 }
