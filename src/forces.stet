@@ -2,7 +2,9 @@
 //
 // The vessel rolls both ways, and the worse way for a stack is the one that raises its row. So only
 // the row's distance from the centreline matters, and that's all that a key has.
-import ./stack { Key, Kilonewtons, MetacentricHeight, Query, Tonnes, is_same_or_mirrored }
+import ./stack {
+  Key, Kilonewtons, MetacentricHeight, Particulars, Query, RollAngle, Tonnes, is_same_or_mirrored,
+}
 
 type Acceleration = Decimal(2)  // m/s²
 const gravity: Acceleration = 9.81
@@ -19,22 +21,85 @@ pub data TierForces {
 data Force { transverse: F64, vertical: F64 }
 Force is vector
 
-// Returns the force on one tonne that's `height_m` above the deck in the key's row.
-fn force_per_tonne(key: Key, height_m: F64) -> Force {
+// The end of the design roll, as one row feels it. It's the same for all of the row's tiers.
+type Roll {
+  from_tilt: Force,  // on one tonne
+  swing: F64,        // in radians per second²
+  deck_height_m: F64,
+  row_offset_m: F64,
+}
+  claim 0.0 <= @from_tilt.transverse <= 10.0 and 0.0 <= @from_tilt.vertical <= 10.0
+  claim 0.0 <= @swing <= 43.5
+  claim 0.0 <= @deck_height_m <= 50.001 and 0.0 <= @row_offset_m <= 100.001
+
+fn design_roll(key: Key) -> Roll {
+  claim never panics
+  claim terminates
+
+  particulars = key.particulars_or_assumed()
+  Roll {
+    from_tilt: force_from_tilt(particulars.roll_degrees),
+    swing: swing_of(particulars, key.metacentric_height_m),
+    deck_height_m: F64(particulars.deck_height_m),
+    row_offset_m: F64(key.row_offset_m),
+  }
+}
+
+// The roll is harmonic, so a stiffer vessel swings back harder.
+fn swing_of(particulars: Particulars, metacentric_height_m: MetacentricHeight) -> F64 {
+  claim 0.0 <= result <= 43.5
+
+  angle = F64(particulars.roll_degrees).to_radians()
+  radius_m = F64(particulars.roll_radius_m)
+  prove 0.0 <= angle <= 0.786
+  prove 15.99 <= radius_m * radius_m <= 1_601.0
+  angle * F64(gravity) * as_float(metacentric_height_m) / (radius_m * radius_m)
+}
+
+// Returns the force on one tonne that's `height_m` above the deck.
+fn Roll.force_per_tonne(self, height_m: F64) -> Force {
   proved require 0.0 <= height_m <= 1_001.0
   claim 0.0 <= result.transverse <= 46_000.0 and 0.0 <= result.vertical <= 4_600.0
 
-  particulars = key.particulars_or_assumed()
-  roll = F64(particulars.roll_degrees).to_radians()
-  roll_radius_m = F64(particulars.roll_radius_m)
-  deck_height_m = F64(particulars.deck_height_m)
-  g = F64(gravity)
-  from_tilt = Force { transverse: roll.sin(), vertical: 1.0 - roll.cos() } * g
+  lever = Force { transverse: @deck_height_m + height_m, vertical: @row_offset_m }
+  @from_tilt + lever * @swing
+}
 
-  // The roll is harmonic, so a stiffer vessel swings back harder. This is in radians per second².
-  swing = roll * g * as_float(key.metacentric_height_m) / (roll_radius_m * roll_radius_m)
-  lever = Force { transverse: deck_height_m + height_m, vertical: F64(key.row_offset_m) }
-  from_tilt + lever * swing
+fn force_from_tilt(degrees: RollAngle) -> Force {
+  claim 0.0 <= result.transverse <= 10.0 and 0.0 <= result.vertical <= 10.0
+
+  (sine, cosine) = sine_and_cosine(degrees)
+  Force { transverse: sine, vertical: 1.0 - cosine } * F64(gravity)
+}
+
+fn sine_and_cosine(degrees: RollAngle) -> (F64, F64) {
+  claim never panics
+  claim terminates
+  claim 0.0 <= result.0 <= 1.0 and 0.0 <= result.1 <= 1.0
+
+  proof every_roll_has_a_bounded_tilt(degrees)
+  angle = F64(degrees).to_radians()
+  (angle.sin(), angle.cos())
+}
+
+spec fn has_bounded_tilt(degrees: RollAngle) -> Bool {
+  roll = F64(degrees).to_radians()
+  0.0 <= roll.sin() <= 1.0 and 0.0 <= roll.cos() <= 1.0
+}
+
+// A proof can follow std's sine and cosine only below 45°, so it works out that one angle instead.
+proof fn every_roll_has_a_bounded_tilt(degrees: RollAngle) {
+  claim has_bounded_tilt(degrees)
+
+  if degrees == 45 {
+    prove has_bounded_tilt(45)
+  } else {
+    prove 0.08 <= F64(degrees).to_radians() <= 0.78539
+    prove has_bounded_tilt(degrees) by {
+      unfold F64.sin
+      unfold F64.cos
+    }
+  }
 }
 
 // Returns the nearest float, as `F64(height)` does. A proof can't find the range of that for a
@@ -65,6 +130,7 @@ pub fn tier_forces(key: Key) -> List<TierForces> {
     0 <= newtons_in_hundredths(key.tier_weights_t[at..]) - tier.weight_above_kn.units * 100 < 100
   }
 
+  roll = design_roll(key)
   weights = key.tier_weights_t
   tier_height_m = F64(key.stack_height_m) / F64(weights.size)
   prove 0.0 <= tier_height_m <= 1_000.1
@@ -87,14 +153,21 @@ pub fn tier_forces(key: Key) -> List<TierForces> {
     invariant 0.0 <= from_above.vertical <= F64(weights.size - at) * 4.8e6
     invariant 0.0 <= tipping_moment <= F64(weights.size - at) * 6e12
 
-    prove 0.0 <= F64(at) + 0.5 <= F64(weights.size) <= 100.0
-    own = force_per_tonne(key, (F64(at) + 0.5) * tier_height_m) * F64(weight)
+    proof a_centre_is_within_the_stack(at, weights.size, tier_height_m)
+    own = roll.force_per_tonne((F64(at) + 0.5) * tier_height_m) * F64(weight)
     prove 0.0 <= own.transverse <= 4.61e7 and 0.0 <= own.vertical <= 4.61e6
 
     // Half of a tier's own force goes straight into its floor, and doesn't rack it.
     shear = from_above.transverse + own.transverse / 2.0
     prove 0.0 <= shear <= 5.1e9
     prove 0.0 <= shear * tier_height_m <= 5.3e12
+    proof a_tier_adds_only_so_much(
+      weights.size - at - 1,
+      from_above,
+      own,
+      tipping_moment,
+      shear * tier_height_m,
+    )
     tipping_moment += shear * tier_height_m
     from_above += own
     mass += weight
@@ -107,6 +180,31 @@ pub fn tier_forces(key: Key) -> List<TierForces> {
   }
 
   tiers
+}
+
+proof fn a_centre_is_within_the_stack(at: Int, count: Int, tier_height_m: F64) {
+  require 0 <= at < count <= 100
+  require 0.0 <= tier_height_m <= 1_000.1 and F64(count) * tier_height_m <= 1_000.1
+  claim 0.0 <= (F64(at) + 0.5) * tier_height_m <= 1_001.0
+
+  prove 0.0 <= F64(at) + 0.5 <= F64(count) <= 100.0
+}
+
+// The bounds on the sums of `count` tiers still hold with one tier more.
+proof fn a_tier_adds_only_so_much(
+  count: Int,
+  sum: Force,
+  own: Force,
+  moment: F64,
+  own_moment: F64,
+) {
+  require 0 <= count < 100
+  require 0.0 <= sum.transverse <= F64(count) * 4.8e7 and 0.0 <= own.transverse <= 4.61e7
+  require 0.0 <= sum.vertical <= F64(count) * 4.8e6 and 0.0 <= own.vertical <= 4.61e6
+  require 0.0 <= moment <= F64(count) * 6e12 and 0.0 <= own_moment <= 5.3e12
+  claim 0.0 <= sum.transverse + own.transverse <= F64(count + 1) * 4.8e7
+  claim 0.0 <= sum.vertical + own.vertical <= F64(count + 1) * 4.8e6
+  claim 0.0 <= moment + own_moment <= F64(count + 1) * 6e12
 }
 
 // This rounds down, so a force in whole newtons exceeds the result only if it exceeds the exact
