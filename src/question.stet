@@ -1,8 +1,9 @@
 // A query as a planner sends it, and the key that it comes to.
 import error
 import json { Json }
+import ./lashing { assess }
 import ./stack { Key, MetacentricHeight, Particulars, Query, RowOffset, StackHeight, TierWeights }
-import ./vessel { BayNumber, Vessel, VesselName }
+import ./vessel { BayNumber, Vessel, VesselName, are_those_of }
 
 // In place of a Query's particulars, this names the vessel and the bay that they're taken from.
 pub data Question {
@@ -20,6 +21,21 @@ pub Question is Json { null_is_none = false }
 // `filed` is what's now on file under the vessel's name, if there's one. This fails with a 400 if
 // the stack has no place on it.
 pub fn Question.key(self, filed: Vessel?) -> Key {
+  claim succeeds == @has_a_place(filed)
+  claim if succeeds { @is_keyed_by(result, filed) }
+
+  // A stack is never passed while a tier is over its own bay's limit.
+  claim if succeeds and filed is some(named) and not assess(result).limit_exceeded {
+    every own in named.bays {
+      if @bay == own.bay {
+        every tier in assess(result).tiers {
+          tier.racking_kn <= own.racking_limit_kn
+            and tier.corner_pull_kn <= own.corner_pull_limit_kn
+        }
+      }
+    }
+  }
+
   if @vessel is none and @bay is none { return @key_with(none) }
 
   if @vessel is none { fail refusal("vessel", "is needed with a bay") }
@@ -38,6 +54,10 @@ fn refusal(field: Str, reason: error.Sentence) -> error.Error {
 }
 
 pub fn Question.key_with(self, particulars: Particulars?) -> Key {
+  claim result.tier_weights_t == @tier_weights_t and result.row_offset_m == @row_offset_m.abs()
+  claim result.stack_height_m == @stack_height_m and result.particulars == particulars
+  claim result.metacentric_height_m == @metacentric_height_m
+
   query = Query {
     tier_weights_t: @tier_weights_t,
     row_offset_m: @row_offset_m,
@@ -47,4 +67,21 @@ pub fn Question.key_with(self, particulars: Particulars?) -> Key {
   }
 
   query.canonical()
+}
+
+// Whether this names neither a vessel nor a bay, or else names a bay that `filed` has, and a row
+// within half its breadth.
+pub spec fn Question.has_a_place(self, filed: Vessel?) -> Bool {
+  if @vessel is none { return @bay is none }
+  filed is some(named)
+    and named.bays.any(own => @bay == own.bay)
+    and -named.breadth_m.units <= 2 * @row_offset_m.units <= named.breadth_m.units
+}
+
+// Whether `key` has the particulars of the bay that this names, or none if it names no vessel.
+pub spec fn Question.is_keyed_by(self, key: Key, filed: Vessel?) -> Bool {
+  if @vessel is none { return key.particulars is none }
+  filed is some(named) and key.particulars is some(particulars) and every own in named.bays {
+    if @bay == own.bay { are_those_of(particulars, named, own) }
+  }
 }

@@ -90,3 +90,10 @@ pub proof fn metacentric_heights_never_share_a_key(a: Query, b: Query) {
   claim a.canonical() != b.canonical()
   claim json.try_decode<Query>(a.key_text()) == a.canonical() and a.key_text() != b.key_text()
 }
+
+pub proof fn other_particulars_never_share_a_key(a: Query, b: Query) {
+  require a.particulars != b.particulars
+
+  claim a.canonical() != b.canonical()
+  claim json.try_decode<Query>(a.key_text()) == a.canonical() and a.key_text() != b.key_text()
+}

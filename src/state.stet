@@ -39,6 +39,10 @@ AnswerIndexes is store.Indexes<Slot, Answer> {
 pub const database = saved_state.Database<State>.new()
 
 pub fn State.key_for(self, question: Question) -> Key {
+  spec filed = if question.vessel is some(name) { @vessels.row(name) } else { none }
+  claim succeeds == question.has_a_place(filed)
+  claim if succeeds { question.is_keyed_by(result, filed) }
+
   question.key(if question.vessel is some(name) { @vessels.get(name) } else { none })
 }
 
@@ -82,6 +86,22 @@ pub fn State.file(edit self, take answer: Answer) -> Answer {
 
 // Returns the vessel that's now on file, or none if the filing is a change to some other revision.
 pub fn State.file_vessel(edit self, name: VesselName, filing: Filing) -> Vessel? {
+  spec earlier = (old @vessels).row(name)
+  spec is_repeat = earlier is some(same) and same == filing.as_vessel(name, same.revision)
+
+  claim if is_repeat {
+    result == earlier and @vessels.row(name) == earlier
+  } else if filing.replaces == (earlier?.revision else 0) {
+    result is some(next)
+      and next.revision == filing.replaces + 1
+      and next == filing.as_vessel(name, next.revision)
+      and @vessels.row(name) == next
+  } else {
+    result is none and @vessels.row(name) == earlier
+  }
+
+  claim @vessels.differs_only_at(old @vessels, name) and identical(@answers, old @answers)
+
   filed = @vessels.get(name)
   if filed is some(present) and present == filing.as_vessel(name, present.revision) {
     return present

@@ -44,6 +44,10 @@ pub data Vessel is Json {
 }
 
 pub fn Filing.as_vessel(self, name: VesselName, revision: Revision) -> Vessel {
+  claim result.name == name and result.revision == revision and result.breadth_m == @breadth_m
+  claim result.roll_degrees == @roll_degrees and result.roll_radius_m == @roll_radius_m
+  claim is_permutation(result.bays, @bays)
+
   Vessel {
     name,
     revision,
@@ -56,6 +60,14 @@ pub fn Filing.as_vessel(self, name: VesselName, revision: Revision) -> Vessel {
 
 // Returns none if the vessel has no such bay.
 pub fn Vessel.particulars(self, number: BayNumber) -> Particulars? {
+  claim (result is none) == not @bays.any(each => each.bay == number)
+  claim if result is some(particulars) {
+    every own in @bays {
+      if own.bay == number { are_those_of(particulars, self, own) }
+    }
+  }
+
+  proof no_bay_is_repeated(@bays)
   found = try @bays.first_where(each => each.bay == number)
   Particulars {
     roll_degrees: @roll_degrees,
@@ -68,4 +80,21 @@ pub fn Vessel.particulars(self, number: BayNumber) -> Particulars? {
 
 pub fn Vessel.has_row(self, row_offset_m: RowOffset) -> Bool {
   row_offset_m.abs() * 2 <= @breadth_m
+}
+
+pub spec fn are_those_of(particulars: Particulars, vessel: Vessel, bay: Bay) -> Bool {
+  particulars.roll_degrees == vessel.roll_degrees
+    and particulars.roll_radius_m == vessel.roll_radius_m
+    and particulars.deck_height_m == bay.deck_height_m
+    and particulars.racking_limit_kn == bay.racking_limit_kn
+    and particulars.corner_pull_limit_kn == bay.corner_pull_limit_kn
+}
+
+proof fn no_bay_is_repeated(bays: [Bay]) {
+  require every at in 1..bays.size { bays[at - 1].bay < bays[at].bay }
+  claim every later in 0..bays.size {
+    every at in 0..later { bays[at].bay < bays[later].bay }
+  }
+
+  if bays.size > 1 { no_bay_is_repeated(bays[..bays.size - 1]) }
 }

@@ -2,8 +2,9 @@
 import error
 import server/http { Anyone, NoLimit, Request, WithSlashes }
 import server/rules
+import server/saved_state
 import server/verbs { Verbs }
-import ./state { database }
+import ./state { database, State }
 import ./vessel { Filing, Vessel, VesselName }
 
 pub fn add_routes(edit router: http.Router<()>) {
@@ -13,6 +14,13 @@ pub fn add_routes(edit router: http.Router<()>) {
 
 // A filing that's sent twice equals what's on file, so this needs no idempotency key.
 fn file(_: Anyone<NoLimit>, name: WithSlashes, filing: Filing) -> Vessel {
+  // The reply is what this filing left on file under this name, in a change that has been saved.
+  claim if succeeds {
+    (any State.file_vessel(_, named, sent) returned filed {
+      named == name.text and sent == filing and filed == result
+    }) and any saved_state.Database<State>.change<Vessel>(_, _) returned saved { saved == result }
+  }
+
   // Any bad name has to get a 400 that names its field, which the router wouldn't give.
   valid_name = error.check_field(
     "name",
