@@ -1,24 +1,9 @@
 #!/usr/bin/env python3
 """Sends the built server a large ship's loading plan and the largest query, and then kills it."""
-import contextlib
 import json
-import os
-import subprocess
-import time
-import urllib.error
-import urllib.request
 from concurrent.futures import ThreadPoolExecutor
 
-opener = urllib.request.build_opener(urllib.request.ProxyHandler({}))
-
-
-def call(path, body=None):
-    data = None if body is None else json.dumps(body).encode()
-    request = urllib.request.Request(
-        os.environ["URL"] + path, data, {"content-type": "application/json"}
-    )
-    with opener.open(request, timeout=30) as response:
-        return response.read()
+from serving import call, server
 
 
 def ask(weights, row, height, gm):
@@ -29,26 +14,6 @@ def ask(weights, row, height, gm):
         "metacentric_height_m": gm,
     }
     return json.loads(call("/answers", query))
-
-
-def wait_until_ready():
-    for _ in range(300):
-        try:
-            return call("/healthz")
-        except (urllib.error.URLError, ConnectionError):
-            time.sleep(0.1)
-    raise SystemExit("the server didn't start")
-
-
-@contextlib.contextmanager
-def server():
-    process = subprocess.Popen([os.environ["PROGRAM"]])
-    try:
-        wait_until_ready()
-        yield
-    finally:
-        process.kill()
-        process.wait()
 
 
 # 48 bays of 24 rows are loaded in four patterns, and tried at two adjacent doubles for the height.
