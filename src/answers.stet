@@ -37,6 +37,7 @@ fn ask(_: Anyone<NoLimit>, request: Request, question: Question) -> Answer {
       and any State.key_for(_, asked) returned key { asked == question and result.key == key }
   }
 
+  // That key is for the stack that was sent, and has particulars just if a vessel was named.
   claim if succeeds { result.key == question.key_with(result.key.particulars) }
   claim if succeeds {
     (result.key.particulars is none) == (question.vessel is none)
@@ -54,8 +55,14 @@ fn ask(_: Anyone<NoLimit>, request: Request, question: Question) -> Answer {
 
   // The vessel is read just once, and the key holds all that the answer takes from it. So a
   // revision that lands after this can't leave the answer part old and part new.
-  key = database.read(request, state => state.key_for(question))
-  if database.read(request, state => state.answer_for(key)) is some(filed) { return filed }
+  (key, on_file) = database.read(request, state => {
+    present_key = state.key_for(question)
+    (present_key, state.answer_for(present_key))
+  })
+
+  prove key == question.key_with(key.particulars)
+  prove (key.particulars is none) == (question.vessel is none)
+  if on_file is some(filed) { return filed }
 
   assessment = settings.Given<Assessments>.get().ask(key)
   database.change(rules.no_caller(), (state, tx) => {

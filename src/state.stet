@@ -42,6 +42,7 @@ pub fn State.key_for(self, question: Question) -> Key {
   spec filed = if question.vessel is some(name) { @vessels.row(name) } else { none }
   claim succeeds == question.has_a_place(filed)
   claim if succeeds { question.is_keyed_by(result, filed) }
+  claim if succeeds { result == question.key_with(result.particulars) }
 
   question.key(if question.vessel is some(name) { @vessels.get(name) } else { none })
 }
