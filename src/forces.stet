@@ -51,8 +51,6 @@ fn swing_of(particulars: Particulars, metacentric_height_m: MetacentricHeight) -
 
   angle = F64(particulars.roll_degrees).to_radians()
   radius_m = F64(particulars.roll_radius_m)
-  prove 0.0 <= angle <= 0.786
-  prove 15.99 <= radius_m * radius_m <= 1_601.0
   angle * F64(gravity) * as_float(metacentric_height_m) / (radius_m * radius_m)
 }
 
@@ -186,8 +184,6 @@ proof fn a_centre_is_within_the_stack(at: Int, count: Int, tier_height_m: F64) {
   require 0 <= at < count <= 100
   require 0.0 <= tier_height_m <= 1_000.1 and F64(count) * tier_height_m <= 1_000.1
   claim 0.0 <= (F64(at) + 0.5) * tier_height_m <= 1_001.0
-
-  prove 0.0 <= F64(at) + 0.5 <= F64(count) <= 100.0
 }
 
 // The bounds on the sums of `count` tiers still hold with one tier more.

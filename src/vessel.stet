@@ -67,7 +67,6 @@ pub fn Vessel.particulars(self, number: BayNumber) -> Particulars? {
     }
   }
 
-  proof no_bay_is_repeated(@bays)
   found = try @bays.first_where(each => each.bay == number)
   Particulars {
     roll_degrees: @roll_degrees,
@@ -88,13 +87,4 @@ pub spec fn are_those_of(particulars: Particulars, vessel: Vessel, bay: Bay) -> 
     and particulars.deck_height_m == bay.deck_height_m
     and particulars.racking_limit_kn == bay.racking_limit_kn
     and particulars.corner_pull_limit_kn == bay.corner_pull_limit_kn
-}
-
-proof fn no_bay_is_repeated(bays: [Bay]) {
-  require every at in 1..bays.size { bays[at - 1].bay < bays[at].bay }
-  claim every later in 0..bays.size {
-    every at in 0..later { bays[at].bay < bays[later].bay }
-  }
-
-  if bays.size > 1 { no_bay_is_repeated(bays[..bays.size - 1]) }
 }
