@@ -21,7 +21,7 @@ None.
 - A tier that's lifting doesn't by itself exceed a limit, since its twistlocks may hold it. Nor does a force that just equals its limit.
 - Forces are given to the newton, and verdicts are drawn from those figures. Racking and uplift are rounded to the nearest, the weight above is rounded down, and the corner pull is rounded up. So rules 5 and 6 are about the reported figures, which can be half a newton from the unrounded ones.
 - Tier weights are compared in order, so the same weights in another order get another answer.
-- A number may also be sent in quotes, as in `"1.5"`, and it has the same key either way.
+- A number may also be sent in quotes, as in `"1.5"`, and it has the same key either way. The whole numbers `bay` and `replaces` may not.
 - Two very close metacentric heights may show the same figures, but they're still separate answers with their own ids.
 - A metacentric height of zero or less is refused, since such a vessel has no steady roll about upright.
 - Answers never expire. One from an older version of the model can still be fetched by its id. Going back to an older model brings back its version number and its answers.
@@ -31,4 +31,5 @@ None.
 - An `idempotency-key` header is ignored, since repeating a query or a PUT is already safe.
 - A `vessel` or a `bay` that's null gets a 400, so a client that has lost them isn't answered for the assumed vessel.
 - A PUT to a name that isn't allowed gets a 400 that names `name`, and a GET of one gets a 404.
+- A repeated bay gets a 400 that names `bays`. Any other fault in a bay is named by its place in the list that was sent, as in `bays[0].deck_height_m`.
 - A negative `replaces` gets a 400, even if the figures equal those on file.

@@ -2,14 +2,14 @@
 
 An HTTP service that tells a cargo planner whether a stack of containers on deck will rack or lift as the vessel rolls. Each answer is filed under a canonical key, so mirrored rows and equal tier weights share one, and different metacentric heights never do.
 
-**The vessel, the roll and the limits are assumed** (see The model). Have a naval architect confirm them before you load a ship by these answers.
+Planners can file their own vessels, and ask about a bay on one. **If a query names no vessel, the vessel, the roll and the limits are assumed** (see The model), and a smaller ship can have much greater forces. Have a naval architect confirm the formula and the figures before you load a ship by these answers.
 
 ## Running it
 
     stet build
     tmp/main
 
-It listens on 127.0.0.1:8080 and saves its answers in data/, where it reserves up to 350 MB. Set `HOST`, `PORT` or `DATA` to change those, and `HOSTS` to the names that it's called by. Nobody signs in, so anyone who can reach it can add and read answers. Keep it on a private network.
+It listens on 127.0.0.1:8080 and saves its answers and vessels in data/, where it reserves up to 350 MB. Set `HOST`, `PORT` or `DATA` to change those, and `HOSTS` to the names that it's called by. Nobody signs in, so anyone who can reach it can add and read answers, and read or revise any vessel. Keep it on a private network. Back up data/ before you upgrade from a build without vessels, since that build refuses data that has them.
 
 ## Asking
 
@@ -21,6 +21,7 @@ It listens on 127.0.0.1:8080 and saves its answers in data/, where it reserves u
 | `row_offset_m` | The row's distance from the centreline, negative to port | -100 to 100 | 3 |
 | `stack_height_m` | The height of the whole stack | over 0, to 1,000 | 3 |
 | `metacentric_height_m` | The vessel's GM | over 0, to 90 | 17 |
+| `vessel`, `bay` | A filed vessel's name, and one of its bays. Send both or neither | | |
 
 A number that's out of range, or needs more places, gets a 400 that names its field. It's never rounded. Otherwise the reply is a 200, with its tiers from the bottom up:
 
@@ -44,33 +45,70 @@ A number that's out of range, or needs more places, gets a 400 that names its fi
 
 Queries share an answer when they get the same `id`. `GET /answers/ID` returns that answer again, and `GET /healthz` says whether the server is up.
 
+## Your own vessel
+
+    curl -X PUT 127.0.0.1:8080/vessels/skua --json '{"replaces": 0, "roll_degrees": 28, "roll_radius_m": 9.75, "breadth_m": 25,
+      "bays": [{"bay": 2, "deck_height_m": 7.5, "racking_limit_kn": 150, "corner_pull_limit_kn": 250}]}'
+
+A name is 1 to 40 lower-case letters, digits and hyphens. Every field is required, and figures have up to three places. Anything else gets a 400 that names its field.
+
+| Field | Range |
+|-|-|
+| `replaces`, the revision that you last saw | 0 for a new vessel |
+| `roll_degrees` | 5 to 45 |
+| `roll_radius_m` | 4 to 40 |
+| `breadth_m` | 5 to 100 |
+| `bays` | 1 to 100 of them, each with the four below |
+| `bay` | a whole number, 1 to 999, not repeated |
+| `deck_height_m`, above the roll axis | 0 to 50 |
+| `racking_limit_kn`, `corner_pull_limit_kn` | 1 to 5,000 |
+
+The reply has the `name`, the `revision` and the figures, with the bays in rising order. `GET /vessels/NAME` gives the same, or a 404. The first revision is 1, and each change replaces the whole vessel and adds one. A PUT that equals what's on file, with its bays in any order, changes nothing and gets the 200, so a retry is safe. Any other gets a 409 unless `replaces` is the present revision. Vessels are never removed.
+
+Add `"vessel": "skua", "bay": 2` to a query to have it answered by the vessel's present revision. It gets a 400 if the vessel or the bay isn't on file, or the row is more than half the breadth from the centreline. Its answer's `key` has `particulars`, which are the five figures under The model, and no name, bay, breadth or revision. So like bays and sister ships share answers, and going back to earlier figures brings back the earlier ids. A query without a vessel has no `particulars`, and never shares with one that has.
+
 ## The model
-The forces are those at the end of a 22° harmonic roll that raises the stack's row. The vessel has a roll radius of 15.6 m, and its deck is 12 m above the roll axis. A greater GM makes the roll quicker, and the forces greater. The tiers are equally tall, with their weight at their centres, and are held by twistlocks alone.
+| Particular | Is taken from | Without a vessel |
+|-|-|-|
+| `roll_degrees` | the vessel | 22 |
+| `roll_radius_m` | the vessel | 15.6 |
+| `deck_height_m` | the bay | 12 |
+| `racking_limit_kn` | the bay | 150 |
+| `corner_pull_limit_kn` | the bay | 250 |
+
+The forces are those at the end of a harmonic roll that raises the stack's row. A greater GM makes the roll quicker, and the forces greater. The tiers are equally tall, with their weight at their centres, and are held by twistlocks alone.
 
 | At each tier | Is |
 |-|-|
-| `racking_kn` | The sideways force on each of its two end frames, from the tiers above and half of its own weight. The limit is 150 kN |
+| `racking_kn` | The sideways force on each of its two end frames, from the tiers above and half of its own weight |
 | `uplift_kn` | The upward force that would unseat it just as the roll does. That's the tipping moment over half of the 2.259 m between corners, plus the weight that the roll takes off |
 | `weight_above_kn` | The weight above its bottom corners, which includes its own |
 | `lifting` | True if the uplift exceeds that weight |
-| `corner_pull_kn` | The pull on each twistlock on the raised side, which is a quarter of that excess. The limit is 250 kN |
+| `corner_pull_kn` | The pull on each twistlock on the raised side, which is a quarter of that excess |
 
-`limit_exceeded` is true if any tier is over either limit. The constants are in src/forces.stet and src/lashing.stet. If you change one, or a formula, the build stops and gives you a fingerprint to add to the list in src/model.stet. That raises `model_version`, so that older answers aren't reused. The fingerprint comes from 124 sample stacks and from tiers at each limit, so if your change affects none of those, add a sample that it does affect. Keep a fingerprint on the list even if you revert its change. If two models do get one version, a query whose filed answer is stale gets a 500, until a new sample raises the version.
+`limit_exceeded` is true if any tier is over either limit. The constants are in src/forces.stet, and the assumed particulars in src/stack.stet. If you change one, or a formula, the build stops and gives you a fingerprint to add to the list in src/model.stet. That raises `model_version`, so that older answers aren't reused. The fingerprint comes from 124 sample stacks, each on the assumed vessel and on another, and from tiers at each limit, so if your change affects none of those, add a sample that it does affect. Keep a fingerprint on the list even if you revert its change. If two models do get one version, a query whose filed answer is stale gets a 500, until a new sample raises the version.
 
 ## What's proved
-These hold for every query that's accepted:
+For every query that's accepted:
 - A row and its mirror have the same key, and identical forces.
 - Putting a key in canonical form again leaves it unchanged.
-- Two queries have the same key just when their tier weights, stack heights and metacentric heights are equal, and their rows are the same or mirrored. So different metacentric heights never have the same key.
+- Two queries have the same key just when their tier weights, stack heights, metacentric heights and particulars are equal, and their rows are the same or mirrored. So different metacentric heights or particulars never have the same key, and nor do a query with a vessel and one without.
+- A query's key has the particulars of the bay that it names, all from one reading of its vessel, or none if it names no vessel.
 - Working out the forces and the verdicts always ends, and never panics.
 - Each tier reports the racking and uplift that were worked out for it. Whether those figures are right is only tested.
 - A tier is lifting just when its reported uplift, which is rounded to the newton, exceeds the weight of the query's tiers from it up.
 - A tier's corner pull is a quarter of its reported uplift's excess over its reported weight above, rounded up to the newton, or zero if there's no excess.
-- A tier is marked as over a limit just when its reported racking is over 150 kN, or its corner pull is over 250 kN. `limit_exceeded` is true just when some tier is.
+- A tier is marked as over a limit just when its reported racking or its corner pull is over the key's limit, which is 150 or 250 kN if it has no particulars. `limit_exceeded` is true just when some tier is. So a stack is never passed while a tier's reported force is over its own bay's limit.
 - No route changes or removes a filed answer, or files one under a key other than the one that it shows. This is also checked at every write.
 - The answer that a query gets was found on file, or has just been saved.
 
-The proofs stop at the answer that the route's handler returns. They trust Stet's libraries, including the store, and assume that memory and time don't run out.
+For vessels:
+- A well-formed query is given a key just when it names neither a vessel nor a bay, or names a bay of a vessel on file and a row within half its breadth. It gets no answer without one. The refusal's status and field, and that it files nothing, are only tested.
+- A filing that equals the vessel on file, once its bays are sorted, leaves that as it is. Any other is filed as the next revision, with the figures that were sent, just when it replaces the present one. It changes no other vessel, and no answer.
+- The vessel that a PUT returns is the one that its filing left on file, in a change that has been saved.
+- No route removes a vessel, files one under another's name, or changes one without adding one to its revision. This is also checked at every write.
+
+The proofs stop at what the route's handler returns. They trust Stet's libraries, including the store, and assume that memory and time don't run out.
 
 ## What's checked as it runs
 A proof can't see into the cache or the disk, so these two are checked on every call. If a check fails, the query gets a 500 and nothing is saved.
@@ -85,4 +123,7 @@ A proof can't see into the cache or the disk, so these two are checked on every 
 - That a valid query is answered, including one at either end of each range, and that a number just outside its range, or too fine, is refused.
 - That the reply's JSON shows the handler's answer, and that `GET /answers/ID` finds the same one.
 - That queries get the same id just when they have the same key, even when planners ask at the same time.
-- That answers outlast a crash, a power failure and a full disk.
+- That answers and vessels outlast a crash, a power failure and a full disk.
+- That a vessel's name and figures are accepted or refused as above, that a stale change gets a 409, and that `GET /vessels/NAME` shows what's on file.
+- That a query sees every revision that was acknowledged before it, and that just one of two racing changes wins. Both rest on the store, and are tried under simulated races.
+- That data from the build before vessels still opens, and its answer is given byte for byte.
