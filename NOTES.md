@@ -1,7 +1,7 @@
 # Notes
 
 ## Open questions about the spec
-None.
+- **Is `fail` right for a stack that's over a limit by less than half a percent?** Its `percent` rounds to 100, which the ticket on `usage` grades `narrow_pass`, and planners load those. That would break rule 6, so it's graded `fail`, and its `percent` stays 100. For example, 165.217 kN against a limit of 165 has 100, `racking`, `fail`. If such stacks may be loaded, rule 6 has to change.
 
 ## Rules that must always hold
 1. A row and its mirror across the centreline get identical forces, and share one answer.
@@ -9,13 +9,14 @@ None.
 3. Two queries whose metacentric heights differ never share an answer, however small the difference.
 4. Stacks with equal tier weights share an answer if the rest is the same, and nobody gets the answer for a different stack, or one worked out for other particulars. An answer holds the forces and verdicts of the key that it shows.
 5. A tier is reported as lifting only when its uplift exceeds the weight above it.
-6. A stack is never passed as within limits while one of its tiers is over a limit. If the query names a bay, the limits are that bay's own.
-7. An answer that has been given is never lost or changed, even when its vessel is revised.
+6. A stack is never passed as within limits while one of its tiers is over a limit, either by `limit_exceeded` or by its `grade`. If the query names a bay, the limits are that bay's own.
+7. An answer that has been given is never lost or changed, even when its vessel is revised. One from before `usage` only gains that, and keeps its id, model version, key and assessment.
 8. Once the formula, a constant or a limit changes, no query gets an answer from before the change, whether or not it names a vessel.
 9. Once a revision is acknowledged, no later query on that vessel is answered by an earlier one. A query that races a revision is answered wholly by the old or wholly by the new.
 10. A vessel is never removed or lost. Its first revision is 1, and each change adds one. Of two differing changes to one revision, just one wins.
 11. A query that names a vessel never shares an answer with one that doesn't.
 12. A query is refused if its vessel doesn't now have its bay, or its row is more than half the present breadth from the centreline, even if an answer is on file.
+13. An answer's `usage` comes from its own forces, and the limits that it was judged by. So revising a vessel never alters it, and nor does changing the assumed limits.
 
 ## Other rules
 - A tier that's lifting doesn't by itself exceed a limit, since its twistlocks may hold it. Nor does a force that just equals its limit.
@@ -25,6 +26,7 @@ None.
 - Two very close metacentric heights may show the same figures, but they're still separate answers with their own ids.
 - A metacentric height of zero or less is refused, since such a vessel has no steady roll about upright.
 - Answers never expire. One from an older version of the model can still be fetched by its id. Going back to an older model brings back its version number and its answers.
+- If an older build fetches an answer from a model version that it doesn't know, and that answer names no vessel, it's shown without `usage`, since its limits aren't known.
 - If the model changes and keeps its version, a query whose filed answer no longer matches gets a 500 until the version is raised. That answer can still be fetched by its id.
 - An answer is given only once it's on file. While the disk is full, new queries and changes to vessels get 507, and what's on file is still given.
 - There are no quotas, so one client can fill the disk.
