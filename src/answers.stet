@@ -1,5 +1,7 @@
 // The routes that answer a planner's queries.
 import error
+import format
+import json { Json }
 import settings
 import server/cached
 import server/http { Anyone, NoLimit, Request }
@@ -11,6 +13,7 @@ import ./model { model_version }
 import ./question { Question }
 import ./stack { Key }
 import ./state { database, Answer, State }
+import ./usage { Usage, usage_of }
 
 // A plan's repeated stacks tend to arrive together, before the first of their answers is on file.
 // The cache has them share one computation. After that the store has it, so entries can be brief.
@@ -24,13 +27,26 @@ pub Assessor is cached.Source {
 
 pub type Assessments = cached.Cache<Assessor>
 
+// An answer as a planner sees it. Its usage isn't filed, so answers of any age have one.
+data ShownAnswer is Json { answer: format.Flat<Answer>, usage: Usage? }
+
+fn with_usage(take answer: Answer) -> ShownAnswer {
+  limits = model.limits_for(answer.key, answer.model_version)
+  usage = limits.map(own => usage_of(answer.assessment.tiers, own))
+  ShownAnswer { answer: format.Flat(answer), usage }
+}
+
 pub fn add_routes(edit router: http.Router<()>) {
   router.write("POST /answers", ask)
   router.read("GET /answers/:id", show)
 }
 
 // A query that's sent twice finds its own answer on file, so this needs no idempotency key.
-fn ask(_: Anyone<NoLimit>, request: Request, question: Question) -> Answer {
+fn ask(_: Anyone<NoLimit>, request: Request, question: Question) -> ShownAnswer {
+  with_usage(find_or_file(request, question))
+}
+
+fn find_or_file(request: Request, question: Question) -> Answer {
   // A query gets an answer for its own key, whether that's new or was on file.
   claim if succeeds {
     result.model_version == model_version
@@ -70,6 +86,6 @@ fn ask(_: Anyone<NoLimit>, request: Request, question: Question) -> Answer {
   })
 }
 
-fn show(_: Anyone, request: Request, id: Str) -> Answer {
-  error.found(database.read(request, state => state.answer_with_id(id)))
+fn show(_: Anyone, request: Request, id: Str) -> ShownAnswer {
+  with_usage(error.found(database.read(request, state => state.answer_with_id(id))))
 }

@@ -11,3 +11,23 @@ test "the cache gives each key its own assessment, and gives it back unchanged" 
     expect assessments.ask(query.canonical()) == lashing.assess(query.canonical())
   }
 }
+
+test "an answer from another model's version has the usage of its own forces and limits" (
+  query: Query,
+) {
+  // Its forces aren't those that this model gives for its key.
+  assessment = lashing.assess(Query { ..query, metacentric_height_m: 2 }.canonical())
+  version = each(Int.min_value(), 0, 1, Int.max_value())
+  answer = Answer { id: "filed", model_version: version, key: query.canonical(), assessment }
+  shown = json.encode(with_usage(answer))
+  if query.particulars is none and version != 1 {
+    expect shown == json.encode(answer)
+  } else {
+    usage = usage_of(assessment.tiers, stack.Limits {
+      racking_kn: query.particulars?.racking_limit_kn else 150,
+      corner_pull_kn: query.particulars?.corner_pull_limit_kn else 250,
+    })
+
+    expect shown == "{json.encode(answer).trim_suffix("}")},\"usage\":{json.encode(usage)}}"
+  }
+}

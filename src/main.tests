@@ -7,6 +7,7 @@ import server/scenarios {
 }
 import ./lashing
 import ./stack { Degrees, Kilonewtons, Metres, Particulars, Query, assumed }
+import ./usage { usage_of }
 
 with scenarios
 
@@ -216,6 +217,8 @@ fn expect_answer_to(body: Str, reply: Reply, particulars: Particulars? = none) {
   key = Query { ..sent, particulars, row_offset_m: max(sent.row_offset_m, -sent.row_offset_m) }
   expect reply.json_at("key") == json.encode(key)
   expect reply.json_at("assessment") == json.encode(lashing.assess(key))
+  limits = (particulars else assumed).limits()
+  expect reply.json_at("usage") == json.encode(usage_of(lashing.assess(key).tiers, limits))
 }
 
 test "any query gets its own key and that key's assessment" (sent: Query) {
@@ -757,6 +760,81 @@ test "whatever fails, no query is answered by a revision before one that was ack
       expect_answer_by(:refitted, ask_in("skua", 2))
     }
 
+    expect anonymous().get("/answers/{first.text_at("id")}").body == first.body
+  })
+}
+
+fn fulmar(replaces: Str = "0", first_racking: Str = "150") -> Text {
+  bays = [
+    bay("1", racking: first_racking),
+    bay("2", racking: "184.6"),
+    bay("3", racking: "184.601"),
+    bay("4", racking: "165.217"),
+    bay("5", racking: "164"),
+    bay("6", racking: "330.434", pull: "405.95"),
+    bay("7", racking: "330.434", pull: "405.949"),
+    bay("8", pull: "10"),
+  ]
+
+  feeder(replaces, bays: bays)
+}
+
+fn usage_in(reply: Reply) -> Text {
+  "{reply.int_at("usage.percent")} {reply.text_at("usage.force")} {reply.text_at("usage.grade")}"
+}
+
+test "an answer shows how near its stack is to the assumed limits" {
+  scenarios.run(main, () => {
+    reply = ask_at("")
+    expect reply.json_at("usage") == `{"percent":81,"force":"racking","grade":"pass"}`
+    expect reply.int_at("model_version") == 1
+    expect anonymous().get("/answers/{reply.text_at("id")}").body == reply.body
+  })
+}
+
+test "an answer shows how near its stack is to its own bay's limits" {
+  scenarios.run(main, () => {
+    _ = file("fulmar", fulmar())
+    expect usage_in(ask_in("fulmar", 1)) == "110 racking fail"
+    expect usage_in(ask_in("fulmar", 2)) == "90 racking narrow_pass"
+    expect usage_in(ask_in("fulmar", 3)) == "89 racking pass"
+    expect usage_in(ask_in("fulmar", 4)) == "100 racking narrow_pass"
+    expect usage_in(ask_in("fulmar", 5)) == "101 racking fail"
+    expect usage_in(ask_in("fulmar", 6)) == "50 racking pass"
+    expect usage_in(ask_in("fulmar", 7)) == "50 corner_pull pass"
+    expect usage_in(ask_in("fulmar", 8)) == "2030 corner_pull fail"
+
+    light_on_top = ask(query("[30,2,2]", "-10", gm: `1.5,"vessel":"fulmar","bay":8`))
+    expect per_tier(light_on_top, "corner_pull_kn")[..2] == ["4.046", "5.021"]
+    expect usage_in(light_on_top) == "50 corner_pull pass"
+  })
+}
+
+test "a stack that's just over a limit is graded as failing, though it rounds to 100" {
+  scenarios.run(main, () => {
+    _ = file("skua", feeder(bays: [bay("1", racking: "165"), bay("2", "7.5", "200", "202.974")]))
+    for (number, usage) in [(1, "100 racking fail"), (2, "100 corner_pull fail")] {
+      reply = ask_in("skua", number)
+      expect usage_in(reply) == usage and not passes(reply)
+      expect anonymous().get("/answers/{reply.text_at("id")}").body == reply.body
+    }
+  })
+}
+
+test "a shared answer has one usage, which a revision never alters" {
+  scenarios.run(main, () => {
+    _ = file("skua", feeder())
+    _ = file("fulmar", fulmar())
+    first = ask_in("skua", 2)
+    for row in ["-10", "10"] { expect ask_in("fulmar", 1, row).body == first.body }
+
+    expect file("fulmar", fulmar("1", first_racking: "200")).status() == 200
+    braced = ask_in("fulmar", 1)
+    expect braced.text_at("id") != first.text_at("id") and usage_in(braced) == "83 racking pass"
+    expect usage_in(anonymous().get("/answers/{first.text_at("id")}")) == "110 racking fail"
+
+    kill()
+    start([])
     expect anonymous().get("/answers/{first.text_at("id")}").body == first.body
   })
 }

@@ -11,14 +11,24 @@ import sha256
 import ./forces { TierForces }
 import ./lashing { Tier, assess, judge }
 import ./stack {
-  Degrees, Key, Kilonewtons, MetacentricHeight, Metres, Particulars, Query, Tonnes, assumed,
+  Degrees, Key, Kilonewtons, Limits, MetacentricHeight, Metres, Particulars, Query, Tonnes, assumed,
 }
 
 // Each version's fingerprint, from version 1 on. Add a new one at the end, and never edit or remove
 // one, since answers are on file under its position.
 const fingerprints: List<Text> = ["4c83f49f4b305867-c398ea1d5cea3971"]
 
+// The limits that each of those versions assumed, which a key without particulars doesn't hold.
+// Add to this with each fingerprint, and never edit it, since old answers' usage comes from it.
+const assumed_limits: List<Limits> = [Limits { racking_kn: 150, corner_pull_kn: 250 }]
+
 pub const model_version: Int = version_of(fingerprint())
+
+// The limits that `version` judged `key` by. It's none if they're ones that a later build assumed.
+pub fn limits_for(key: Key, version: Int) -> Limits? {
+  if key.particulars is some(own) { return own.limits() }
+  if 1 <= version <= assumed_limits.size { assumed_limits[version - 1] } else { none }
+}
 
 fn version_of(found: Str) -> Int {
   at = fingerprints.find_where(known => known == found)

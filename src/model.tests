@@ -4,6 +4,12 @@ test "version 1 keeps its place, and no two versions have one fingerprint" {
   expect Set.of(fingerprints).size == fingerprints.size
 }
 
+test "each version's assumed limits are listed, and version 1 keeps its own" {
+  expect assumed_limits.size == fingerprints.size
+  expect assumed_limits[0] == Limits { racking_kn: 150, corner_pull_kn: 250 }
+  expect assumed_limits[model_version - 1] == assumed.limits()
+}
+
 test "the running program has the fingerprint that the build found" {
   expect version_of(fingerprint()) == model_version
 }

@@ -3,6 +3,7 @@
 import json
 import threading
 from concurrent.futures import ThreadPoolExecutor
+from fractions import Fraction
 
 from serving import call, server
 
@@ -78,6 +79,16 @@ with server():
     }
     largest = ask(tallest, name, 999)
     assert len(largest["assessment"]["tiers"]) == 100 and largest["assessment"]["limit_exceeded"]
+
+    # The greatest forces, against the least limits, give the greatest percent.
+    file("weakest", 0, 45, 4, [bay(1, 50, 1)])
+    weakest = json.loads(
+        call("/answers", {**tallest, "vessel": "weakest", "bay": 1}), parse_float=Fraction
+    )
+    pull = max(tier["corner_pull_kn"] for tier in weakest["assessment"]["tiers"])
+    percent = int(pull * 100 + Fraction(1, 2))
+    assert weakest["usage"] == {"percent": percent, "force": "corner_pull", "grade": "fail"}
+    assert json.loads(call("/answers/" + weakest["id"]), parse_float=Fraction) == weakest
 
 with server():
     assert json.loads(call("/vessels/skua"))["revision"] == 200

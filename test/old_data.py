@@ -74,10 +74,13 @@ for name, packed in FILES.items():
 BAY = {"bay": 2, "deck_height_m": 7.5, "racking_limit_kn": 150, "corner_pull_limit_kn": 250}
 VESSEL = {"replaces": 0, "roll_degrees": 28, "roll_radius_m": 9.75, "breadth_m": 25, "bays": [BAY]}
 
+# The old answer gains its usage, and every byte before that is as it was.
+SHOWN = REPLY[:-1] + b',"usage":{"percent":81,"force":"racking","grade":"pass"}}'
+
 # The second start reads the old answer from among rows that this build wrote.
 for _ in range(2):
     with server():
-        assert call("/answers", STACK) == REPLY
-        assert call("/answers/06647b518533d86a20981e6c45c43833") == REPLY
+        assert call("/answers", STACK) == SHOWN
+        assert call("/answers/06647b518533d86a20981e6c45c43833") == SHOWN
         call("/vessels/skua", VESSEL, "PUT")
         assert b'"racking_kn":165.217' in call("/answers", {**STACK, "vessel": "skua", "bay": 2})
