@@ -11,9 +11,9 @@ import server/verbs { Verbs }
 import ./lashing { Assessment }
 import ./model { model_version }
 import ./question { Question }
-import ./stack { Key }
+import ./stack { ForceLimit, Key, Limits }
 import ./state { database, Answer, State }
-import ./usage { Usage, usage_of }
+import ./usage { Usage, is_usage_of, usage_of }
 
 // A plan's repeated stacks tend to arrive together, before the first of their answers is on file.
 // The cache has them share one computation. After that the store has it, so entries can be brief.
@@ -31,9 +31,29 @@ pub type Assessments = cached.Cache<Assessor>
 data ShownAnswer is Json { answer: format.Flat<Answer>, usage: Usage? }
 
 fn with_usage(take answer: Answer) -> ShownAnswer {
+  claim result.answer.value == answer
+
+  // Its usage is from its own forces and its own limits. Version 1 assumed 150 and 250 kN.
+  claim if answer.key.particulars is some(own) {
+    result.is_measured_by(own.racking_limit_kn, own.corner_pull_limit_kn)
+  } else if answer.model_version == 1 {
+    result.is_measured_by(150, 250)
+  } else {
+    true
+  }
+
   limits = model.limits_for(answer.key, answer.model_version)
   usage = limits.map(own => usage_of(answer.assessment.tiers, own))
   ShownAnswer { answer: format.Flat(answer), usage }
+}
+
+spec fn ShownAnswer.is_measured_by(
+  self,
+  racking_kn: ForceLimit,
+  corner_pull_kn: ForceLimit,
+) -> Bool {
+  @usage is some(usage)
+    and is_usage_of(usage, @answer.value.assessment.tiers, Limits { racking_kn, corner_pull_kn })
 }
 
 pub fn add_routes(edit router: http.Router<()>) {
@@ -43,6 +63,16 @@ pub fn add_routes(edit router: http.Router<()>) {
 
 // A query that's sent twice finds its own answer on file, so this needs no idempotency key.
 fn ask(_: Anyone<NoLimit>, request: Request, question: Question) -> ShownAnswer {
+  claim if succeeds {
+    any find_or_file(_, asked) returned found { asked == question and result == with_usage(found) }
+  }
+
+  // The grade never contradicts the verdict beside it.
+  claim if succeeds {
+    result.usage is some(usage)
+      and (usage.grade is :fail) == result.answer.value.assessment.limit_exceeded
+  }
+
   with_usage(find_or_file(request, question))
 }
 
@@ -87,5 +117,11 @@ fn find_or_file(request: Request, question: Question) -> Answer {
 }
 
 fn show(_: Anyone, request: Request, id: Str) -> ShownAnswer {
+  claim if succeeds {
+    any State.answer_with_id(_, asked) returned found {
+      asked == id and found is some(filed) and result == with_usage(filed)
+    }
+  }
+
   with_usage(error.found(database.read(request, state => state.answer_with_id(id))))
 }
