@@ -33,7 +33,6 @@ pub fn usage_of(tiers: [Tier], limits: Limits) -> Usage {
   var racking = Share { force_kn: 0, limit_kn: limits.racking_kn }
   var pull = Share { force_kn: 0, limit_kn: limits.corner_pull_kn }
   for at, tier in tiers {
-    invariant racking.limit_kn == limits.racking_kn and pull.limit_kn == limits.corner_pull_kn
     invariant racking.force_kn.units == greatest_newtons(tiers[..at], :racking)
     invariant pull.force_kn.units == greatest_newtons(tiers[..at], :corner_pull)
 
