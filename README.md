@@ -39,11 +39,23 @@ A number that's out of range, or needs more places, gets a 400 that names its fi
       {"racking_kn": 20.220, "uplift_kn": 109.698, "weight_above_kn": 196.200, "corner_pull_kn": 0.000,
        "lifting": false, "racking_limit_exceeded": false, "corner_pull_limit_exceeded": false}
     ]
-  }
+  },
+  "usage": {"percent": 43, "force": "racking", "grade": "pass"}
 }
 ```
 
 Queries share an answer when they get the same `id`. `GET /answers/ID` returns that answer again, and `GET /healthz` says whether the server is up.
+
+## How near a stack is to its limits
+Each tier has two shares: its reported racking and its reported corner pull, each over the limit that the answer was judged by. `usage` sums them up, for new answers and those that were already on file.
+
+| In `usage` | Is |
+|-|-|
+| `percent` | The greatest share in the stack, to the nearest whole percent, with a half going up. It has no ceiling |
+| `force` | That share's kind, `racking` or `corner_pull`. Shares are compared exactly, and a tie goes to `racking` |
+| `grade` | `fail` if any force is over its limit. Otherwise it's `pass` for a percent below 90, and `narrow_pass` from 90 to 100 |
+
+**Colour a plan by `grade`, and not by `percent`.** A stack that's over a limit by less than half a percent shows 100, and its grade is `fail`.
 
 ## Your own vessel
 
@@ -86,7 +98,7 @@ The forces are those at the end of a harmonic roll that raises the stack's row. 
 | `lifting` | True if the uplift exceeds that weight |
 | `corner_pull_kn` | The pull on each twistlock on the raised side, which is a quarter of that excess |
 
-`limit_exceeded` is true if any tier is over either limit. The constants are in src/forces.stet, and the assumed particulars in src/stack.stet. If you change one, or a formula, the build stops and gives you a fingerprint to add to the list in src/model.stet. That raises `model_version`, so that older answers aren't reused. The fingerprint comes from 124 sample stacks, each on the assumed vessel and on another, and from tiers at each limit, so if your change affects none of those, add a sample that it does affect. Keep a fingerprint on the list even if you revert its change. If two models do get one version, a query whose filed answer is stale gets a 500, until a new sample raises the version.
+`limit_exceeded` is true if any tier is over either limit. The constants are in src/forces.stet, and the assumed particulars in src/stack.stet. If you change one, or a formula, the build stops and gives you a fingerprint to add to the list in src/model.stet. That raises `model_version`, so that older answers aren't reused. Add the new version's assumed limits to the list below it, so that older answers keep their `usage`. The fingerprint comes from 124 sample stacks, each on the assumed vessel and on another, and from tiers at each limit, so if your change affects none of those, add a sample that it does affect. Keep a fingerprint on the list even if you revert its change. If two models do get one version, a query whose filed answer is stale gets a 500, until a new sample raises the version.
 
 ## What's proved
 For every query that's accepted:
@@ -101,6 +113,12 @@ For every query that's accepted:
 - A tier is marked as over a limit just when its reported racking or its corner pull is over the key's limit, which is 150 or 250 kN if it has no particulars. `limit_exceeded` is true just when some tier is. So a stack is never passed while a tier's reported force is over its own bay's limit.
 - No route changes or removes a filed answer, or files one under a key other than the one that it shows. This is also checked at every write.
 - The answer that a query gets was found on file, or has just been saved.
+
+For `usage`:
+- Both routes return the answer that they found or filed, with only `usage` added.
+- Its percent, force and grade are as described above, from that answer's own tiers. The limits are those in its key, or 150 and 250 kN if it's from version 1 and has no particulars. So no revision of a vessel alters it.
+- A query's answer always has a `usage`, and its grade is `fail` just when `limit_exceeded` is true.
+- Working it out always ends, and never panics.
 
 For vessels:
 - A well-formed query is given a key just when it names neither a vessel nor a bay, or names a bay of a vessel on file and a row within half its breadth. It gets no answer without one. The refusal's status and field, and that it files nothing, are only tested.
@@ -126,4 +144,5 @@ A proof can't see into the cache or the disk, so these two are checked on every 
 - That answers and vessels outlast a crash, a power failure and a full disk.
 - That a vessel's name and figures are accepted or refused as above, that a stale change gets a 409, and that `GET /vessels/NAME` shows what's on file.
 - That a query sees every revision that was acknowledged before it, and that just one of two racing changes wins. Both rest on the store, and are tried under simulated races.
-- That data from the build before vessels still opens, and its answer is given byte for byte.
+- That data from the build before vessels still opens, and its answer is given byte for byte, with `usage` added.
+- That src/model.stet lists the assumed limits for each version, and that a fetched answer goes without `usage` only if it names no vessel and this build doesn't know its version.
