@@ -101,37 +101,45 @@ The forces are those at the end of a harmonic roll that raises the stack's row. 
 `limit_exceeded` is true if any tier is over either limit. The constants are in src/forces.stet, and the assumed particulars in src/stack.stet. If you change one, or a formula, the build stops and gives you a fingerprint to add to the list in src/model.stet. That raises `model_version`, so that older answers aren't reused. Add the new version's assumed limits to the list below it, so that older answers keep their `usage`. The fingerprint comes from 124 sample stacks, each on the assumed vessel and on another, and from tiers at each limit, so if your change affects none of those, add a sample that it does affect. Keep a fingerprint on the list even if you revert its change. If two models do get one version, a query whose filed answer is stale gets a 500, until a new sample raises the version.
 
 ## What's proved
-For every query that's accepted:
+The proofs start once a request has been read from its JSON, and stop before the reply is written as JSON. They say what holds when a request succeeds, and don't promise that it will. They trust Stet's libraries, including the store, and assume that memory and time don't run out.
+
+Keys, which decide what's shared:
 - A row and its mirror have the same key, and identical forces.
 - Putting a key in canonical form again leaves it unchanged.
-- Two queries have the same key just when their tier weights, stack heights, metacentric heights and particulars are equal, and their rows are the same or mirrored. So different metacentric heights or particulars never have the same key, and nor do a query with a vessel and one without.
-- A query's key has the particulars of the bay that it names, all from one reading of its vessel, or none if it names no vessel.
-- Working out the forces and the verdicts always ends, and never panics.
-- Each tier reports the racking and uplift that were worked out for it. Whether those figures are right is only tested.
-- A tier is lifting just when its reported uplift, which is rounded to the newton, exceeds the weight of the query's tiers from it up.
-- A tier's corner pull is a quarter of its reported uplift's excess over its reported weight above, rounded up to the newton, or zero if there's no excess.
-- A tier is marked as over a limit just when its reported racking or its corner pull is over the key's limit, which is 150 or 250 kN if it has no particulars. `limit_exceeded` is true just when some tier is. So a stack is never passed while a tier's reported force is over its own bay's limit.
-- No route changes or removes a filed answer, or files one under a key other than the one that it shows. This is also checked at every write.
-- The answer that a query gets was found on file, or has just been saved.
+- Two queries have the same key just when their tier weights, stack heights, metacentric heights and particulars are equal, and their rows are the same or mirrored. So different metacentric heights never have the same key, and nor do a query with a vessel and one without.
 
-For `usage`:
-- Both routes return the answer that they found or filed, with only `usage` added.
-- Its percent, force and grade are as described above, from that answer's own tiers. The limits are those in its key, or 150 and 250 kN if it's from version 1 and has no particulars. So no revision of a vessel alters it.
-- A query's answer always has a `usage`, and its grade is `fail` just when `limit_exceeded` is true.
-- Working it out always ends, and never panics.
+Verdicts. **That the racking and uplift figures are right is only tested.** These rules take them as they're reported, rounded to the newton:
+- Each tier reports the racking and uplift that were worked out for it.
+- A tier is lifting just when its uplift exceeds the weight of that tier and those above it.
+- A tier's corner pull is a quarter of the amount by which its uplift exceeds its `weight_above_kn`, rounded up to the newton. Otherwise it's zero.
+- A tier is marked as over a limit just when its racking or its corner pull is over that limit. The limits are the bay's own, or 150 and 250 kN without a vessel.
+- `limit_exceeded` is true just when some tier is over a limit.
+- Working out the forces, the verdicts and `usage` always ends, and never panics.
 
-For vessels:
-- A well-formed query is given a key just when it names neither a vessel nor a bay, or names a bay of a vessel on file and a row within half its breadth. It gets no answer without one. The refusal's status and field, and that it files nothing, are only tested.
-- A filing that equals the vessel on file, once its bays are sorted, leaves that as it is. Any other is filed as the next revision, with the figures that were sent, just when it replaces the present one. It changes no other vessel, and no answer.
-- The vessel that a PUT returns is the one that its filing left on file, in a change that has been saved.
-- No route removes a vessel, files one under another's name, or changes one without adding one to its revision. This is also checked at every write.
+Usage:
+- Its percent, force and grade are as described above, from the answer's own tiers and limits. So revising a vessel never alters it. For an answer without a vessel, this is proved for model version 1, which is the only one so far.
+- Showing `usage` changes nothing else in an answer.
+- An answer from `POST /answers` always has a `usage`, and its grade is `fail` just when `limit_exceeded` is true.
 
-The proofs stop at what the route's handler returns. They trust Stet's libraries, including the store, and assume that memory and time don't run out.
+Queries on a vessel. **That a query sees the latest revision is only tested.** These rules are about the revision that it sees:
+- A query is answered only if it names both a vessel and a bay, or neither. The vessel has to be on file and have that bay, and the row has to be within half its breadth of the centreline.
+- The answer's particulars are those of that vessel and bay, all from one revision. A query without a vessel has none.
+
+What's on file:
+- The answer that a query gets was already on file, or has just been saved.
+- No request changes or removes a filed answer, or files one under a key other than the one that it shows.
+- A PUT that equals the vessel on file, with its bays in any order, changes nothing. Any other becomes the next revision, with the figures that were sent, just when `replaces` is the present revision.
+- A PUT changes no other vessel and no answer, and the vessel in its reply has been saved.
+- No request removes a vessel, files one under another's name, or changes one without adding one to its revision.
 
 ## What's checked as it runs
-A proof can't see into the cache or the disk, so these two are checked on every call. If a check fails, the query gets a 500 and nothing is saved.
-- **A query's answer has that query's key,** and the present model's version. An answer from the disk is compared with the key that was asked for, and it's proved that the handler returns no other.
-- **A query's answer has the forces and verdicts that the running model gives for that key.** They're worked out again before an answer is filed, and each time that a filed one is given for a query. It's proved that the handler returns no answer, and no route files one, that fails this check. `GET /answers/ID` isn't checked, since it shows an answer as it was given.
+A proof can't see into the cache or the disk, so two things are checked on every `POST /answers`. It's proved that no answer that fails them is returned or filed. The query gets a 500 instead.
+- **The answer has the query's own key,** and the present model's version.
+- **The answer has the forces and verdicts that the running model gives for that key.** They're worked out again each time, even if the answer is on file.
+
+`GET /answers/ID` isn't checked in this way, since it shows an answer as it was given.
+
+The two rules above that begin "No request" are proved, and are also checked at every write.
 
 ## What's checked at each build
 - The model's version changes when its results do, as far as the samples in src/model.stet show (see The model). A change that affects only other stacks would be missed, and then the check above refuses the stale answers.
@@ -139,9 +147,10 @@ A proof can't see into the cache or the disk, so these two are checked on every 
 ## What's only tested
 - The racking and uplift figures themselves, and their rounding. They're compared with a hand-worked case, and with a plain model that rolls both ways, on generated queries and at the ends of every range. That model makes the same assumptions, and nothing has been compared with a real ship's lashing manual.
 - That a valid query is answered, including one at either end of each range, and that a number just outside its range, or too fine, is refused.
-- That the reply's JSON shows the handler's answer, and that `GET /answers/ID` finds the same one.
+- That the reply's JSON shows the answer faithfully, and that `GET /answers/ID` finds the answer with that id.
+- That a query with a wrong vessel, bay or row gets a 400 that names the field, and files nothing.
 - That queries get the same id just when they have the same key, even when planners ask at the same time.
-- That answers and vessels outlast a crash, a power failure and a full disk.
+- That answers and vessels outlast a crash, a power failure and a full disk. The last two are simulated.
 - That a vessel's name and figures are accepted or refused as above, that a stale change gets a 409, and that `GET /vessels/NAME` shows what's on file.
 - That a query sees every revision that was acknowledged before it, and that just one of two racing changes wins. Both rest on the store, and are tried under simulated races.
 - That data from the build before vessels still opens, and its answer is given byte for byte, with `usage` added.
