@@ -1,7 +1,7 @@
 # Notes
 
 ## Open questions about the spec
-- **Is `fail` right for a stack that's over a limit by less than half a percent?** Its `percent` rounds to 100, which the ticket on `usage` grades `narrow_pass`, and planners load those. That would break rule 6, so it's graded `fail`, and its `percent` stays 100. For example, 165.217 kN against a limit of 165 has 100, `racking`, `fail`. If such stacks may be loaded, rule 6 has to change.
+None.
 
 ## Rules that must always hold
 1. A row and its mirror across the centreline get identical forces, and share one answer.
