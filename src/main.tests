@@ -838,3 +838,52 @@ test "a shared answer has one usage, which a revision never alters" {
     expect anonymous().get("/answers/{first.text_at("id")}").body == first.body
   })
 }
+
+const in_gannet = `,"vessel":"gannet","bay":1`
+
+fn gannet(roll: Str = "28", pull: Str = "250") -> Text {
+  feeder(roll: roll, bays: [bay("1", pull: pull)])
+}
+
+// Asks about `count` tiers of one weight. `place` is as for `ask_at`.
+fn ask_about(count: Size, weight: Str, height: Str, place: Str = "") -> Reply {
+  ask(query("[{"{weight},".repeat(count - 1)}{weight}]", "-10", height, "1.5{place}"))
+}
+
+test "a stack that's under 1.2 m tall for each tier is refused, and files nothing" {
+  scenarios.run(main, () => {
+    _ = file("gannet", gannet())
+    for place in ["", in_gannet] {
+      replies = [
+        ask_about(6, "10", "2.6", place),
+        ask_about(6, "10", "7.199", place),
+        ask_about(1, "24", "1.199", place),
+        ask_about(1, "24", "0.001", place),
+        ask_about(100, "1", "119.999", place),
+      ]
+
+      for reply in replies {
+        expect_refusal(reply, "stack_height_m")
+        expect reply.text_at("message").contains("the whole stack's height")
+      }
+    }
+
+    expect count_writes_containing(`{"tier_weights_t":`) == 0
+  })
+}
+
+test "a stack that's at least 1.2 m tall for each tier is answered" {
+  scenarios.run(main, () => {
+    expect usage_in(ask_about(6, "10", "15.6")) == "121 corner_pull fail"
+    expect usage_in(ask_about(1, "24", "1.2")) == "16 racking pass"
+    expect usage_in(ask_about(100, "1", "120")) == "2998 corner_pull fail"
+    expect usage_in(ask(query("[24,20]", "-10", "2.591"))) == "43 racking pass"
+
+    half_height = ask_about(6, "10", "7.2")
+    expect per_tier(half_height, "racking_kn")[0] == "111.194"
+    expect usage_in(half_height) == "74 racking pass"
+
+    _ = file("gannet", gannet())
+    expect ask_about(6, "10", "7.2", in_gannet).status() == 200
+  })
+}

@@ -1,10 +1,6 @@
 #!/usr/bin/env python3
 """Starts the built server on data that the last build without vessels wrote."""
-import base64
-import pathlib
-import zlib
-
-from serving import call, server
+from serving import call, server, unpack_data
 
 STACK = {
     "tier_weights_t": [24, 24, 24],
@@ -66,10 +62,7 @@ FILES = {
     ),
 }
 
-for name, packed in FILES.items():
-    path = pathlib.Path("data", name)
-    path.parent.mkdir(parents=True, exist_ok=True)
-    path.write_bytes(zlib.decompress(base64.b64decode(packed)))
+unpack_data(FILES)
 
 BAY = {"bay": 2, "deck_height_m": 7.5, "racking_limit_kn": 150, "corner_pull_limit_kn": 250}
 VESSEL = {"replaces": 0, "roll_degrees": 28, "roll_radius_m": 9.75, "breadth_m": 25, "bays": [BAY]}

@@ -1,11 +1,14 @@
 """Runs and calls the built server, for the scripts beside this."""
+import base64
 import contextlib
 import json
 import os
+import pathlib
 import subprocess
 import time
 import urllib.error
 import urllib.request
+import zlib
 
 opener = urllib.request.build_opener(urllib.request.ProxyHandler({}))
 
@@ -17,6 +20,22 @@ def call(path, body=None, method=None):
     )
     with opener.open(request, timeout=30) as response:
         return response.read()
+
+
+def refusal(path, body):
+    """Returns the status of a POST that has to be refused, and the field that it names."""
+    try:
+        reply = call(path, body)
+    except urllib.error.HTTPError as error:
+        return error.code, json.load(error).get("field")
+    raise AssertionError(reply)
+
+
+def unpack_data(files):
+    for name, packed in files.items():
+        path = pathlib.Path("data", name)
+        path.parent.mkdir(parents=True, exist_ok=True)
+        path.write_bytes(zlib.decompress(base64.b64decode(packed)))
 
 
 def wait_until_ready():
