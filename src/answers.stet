@@ -73,6 +73,12 @@ fn ask(_: Anyone<NoLimit>, request: Request, question: Question) -> ShownAnswer 
       and (usage.grade is :fail) == result.answer.value.assessment.limit_exceeded
   }
 
+  // No stack is answered with less than 1,200 mm for each tier, even from what's on file.
+  claim if succeeds {
+    result.answer.value.key.stack_height_m.units
+      >= 1_200 * result.answer.value.assessment.tiers.size
+  }
+
   with_usage(find_or_file(request, question))
 }
 

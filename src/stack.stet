@@ -58,6 +58,13 @@ pub data Query is Json {
 
 pub fn Query.particulars_or_assumed(self) -> Particulars { @particulars else assumed }
 
+// A half-height box is a little taller than this, so a stack that has less can't exist.
+const least_tier_height_m: Metres = 1.2
+
+pub fn Query.is_tall_enough(self) -> Bool {
+  @stack_height_m >= least_tier_height_m * @tier_weights_t.size
+}
+
 // A query in canonical form, which has its row on the starboard side.
 pub type Key = Query where it.row_offset_m >= 0
 

@@ -139,6 +139,15 @@ pub State is saved_state.Stored {
     kept_assessments = tx.keeps_rule("a new answer is this model's for its key", is_assessed)
     proved require kept_assessments
 
+    // This can't be part of Key's type, since earlier builds filed answers that break it.
+    could_exist = answers.all_changes(before.answers, (_, _, filed) => {
+      answer = filed else return true
+      answer.key.is_tall_enough()
+    })
+
+    kept_heights = tx.keeps_rule("a new answer's stack is tall enough for its tiers", could_exist)
+    proved require kept_heights
+
     none_removed = vessels.all_changes(before.vessels, (_, _, filed) => filed is not none)
     kept_vessels = tx.keeps_rule("a vessel is never removed", none_removed)
     proved require kept_vessels

@@ -51,6 +51,14 @@ test "a new answer has this model's version" {
   expect not is_allowed(state => state.answers.put(answer.slot(), answer))
 }
 
+test "a new answer's stack is tall enough for its tiers" {
+  sample = sample_answer("second")
+  key = Query { ..sample.key, tier_weights_t: [20, 20], stack_height_m: each(2.399, 2.4) }
+  answer = Answer { ..sample, key, assessment: lashing.assess(key) }
+  expect is_allowed(state => state.answers.put(answer.slot(), answer))
+    == (key.stack_height_m == 2.4)
+}
+
 test "another stack's assessment isn't filed, even if the cache gives it" {
   sim.allow_panics(1)
   borrowed = Answer { ..sample_answer("first"), assessment: sample_answer("other", 2).assessment }
