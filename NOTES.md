@@ -17,6 +17,7 @@ None.
 11. A query that names a vessel never shares an answer with one that doesn't.
 12. A query is refused if its vessel doesn't now have its bay, or its row is more than half the present breadth from the centreline, even if an answer is on file.
 13. An answer's `usage` comes from its own forces, and the limits that it was judged by. So revising a vessel never alters it, and nor does changing the assumed limits.
+14. A query whose stack is less than 1.2 m tall for each tier gets no answer and files nothing, with or without a vessel, even if an answer is on file. That answer can still be fetched by its id.
 
 ## Other rules
 - A tier that's lifting doesn't by itself exceed a limit, since its twistlocks may hold it. Nor does a force that just equals its limit.

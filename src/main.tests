@@ -123,10 +123,10 @@ test "a number at either end of its range is accepted as it was sent" {
   scenarios.run(main, () => {
     edges = [
       ("tier_weights_t", query(weights: "[0.001]"), "[0.001]"),
-      ("tier_weights_t.99", query(weights: "[{"1,".repeat(99)}1000]"), "1000.000"),
+      ("tier_weights_t.99", query("[{"1,".repeat(99)}1000]", height: "120"), "1000.000"),
       ("row_offset_m", query(row: "-100"), "100.000"),
       ("row_offset_m", query(row: "100"), "100.000"),
-      ("stack_height_m", query(height: "0.001"), "0.001"),
+      ("stack_height_m", query("[24]", height: "1.2"), "1.200"),
       ("stack_height_m", query(height: "1000"), "1000.000"),
       ("metacentric_height_m", query(gm: "1e-17"), "0.00000000000000001"),
       ("metacentric_height_m", query(gm: "90"), "90.00000000000000000"),
@@ -221,9 +221,24 @@ fn expect_answer_to(body: Str, reply: Reply, particulars: Particulars? = none) {
   expect reply.json_at("usage") == json.encode(usage_of(lashing.assess(key).tiers, limits))
 }
 
+// If `sent` is too short, this checks that it's refused, and returns it at the least height that's
+// allowed. `place` is as for `ask_at`.
+fn raised_if_refused(sent: Query, place: Str = "") -> Query {
+  plain = Query { ..sent, particulars: none }
+  least = Metres.units(1_200 * sent.tier_weights_t.size)
+  if sent.stack_height_m >= least { return plain }
+
+  for stack_height_m in [sent.stack_height_m, least - 0.001] {
+    body = json.encode(Query { ..plain, stack_height_m })
+    expect_refusal(ask(body.replace("}", "{place}}")), "stack_height_m")
+  }
+
+  Query { ..plain, stack_height_m: least }
+}
+
 test "any query gets its own key and that key's assessment" (sent: Query) {
   scenarios.run(main, () => {
-    body = json.encode(Query { ..sent, particulars: none })
+    body = json.encode(raised_if_refused(sent))
     expect_answer_to(body, ask(body))
   })
 }
@@ -632,8 +647,9 @@ test "any stack in any bay gets its own key and that key's assessment, if its ro
 ) {
   scenarios.run(main, () => {
     expect file("skua", vessel_with(particulars, breadth: 100)).status() == 200
-    body = json.encode(Query { ..sent, particulars: none })
-    reply = ask(body.replace("}", `,"vessel":"skua","bay":2}`))
+    place = `,"vessel":"skua","bay":2`
+    body = json.encode(raised_if_refused(sent, place))
+    reply = ask(body.replace("}", "{place}}"))
     if -50 <= sent.row_offset_m <= 50 {
       expect_answer_to(body, reply, particulars)
     } else {

@@ -19,9 +19,9 @@ pub data Question {
 pub Question is Json { null_is_none = false }
 
 // `filed` is what's now on file under the vessel's name, if there's one. This fails with a 400 if
-// the stack has no place on it.
+// the stack can't exist, or has no place on it.
 pub fn Question.key(self, filed: Vessel?) -> Key {
-  claim succeeds == @has_a_place(filed)
+  claim succeeds == (@could_exist() and @has_a_place(filed))
   claim if succeeds { @is_keyed_by(result, filed) }
 
   // A stack is never passed while a tier is over its own bay's limit.
@@ -36,7 +36,12 @@ pub fn Question.key(self, filed: Vessel?) -> Key {
     }
   }
 
-  if @vessel is none and @bay is none { return @key_with(none) }
+  without_vessel = @key_with(none)
+  if not without_vessel.is_tall_enough() {
+    fail refusal("stack_height_m", "is the whole stack's height, and must be at least 1.2 m a tier")
+  }
+
+  if @vessel is none and @bay is none { return without_vessel }
 
   if @vessel is none { fail refusal("vessel", "is needed with a bay") }
   number = @bay else fail refusal("bay", "is needed with a vessel")
@@ -67,6 +72,11 @@ pub fn Question.key_with(self, particulars: Particulars?) -> Key {
   }
 
   query.canonical()
+}
+
+// Whether the stack has at least 1,200 mm for each tier.
+pub spec fn Question.could_exist(self) -> Bool {
+  @stack_height_m.units >= 1_200 * @tier_weights_t.size
 }
 
 // Whether this names neither a vessel nor a bay, or else names a bay that `filed` has, and a row

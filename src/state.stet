@@ -40,7 +40,7 @@ pub const database = saved_state.Database<State>.new()
 
 pub fn State.key_for(self, question: Question) -> Key {
   spec filed = if question.vessel is some(name) { @vessels.row(name) } else { none }
-  claim succeeds == question.has_a_place(filed)
+  claim succeeds == (question.could_exist() and question.has_a_place(filed))
   claim if succeeds { question.is_keyed_by(result, filed) }
   claim if succeeds { result == question.key_with(result.particulars) }
 
