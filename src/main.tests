@@ -903,3 +903,44 @@ test "a stack that's at least 1.2 m tall for each tier is answered" {
     expect ask_about(6, "10", "7.2", in_gannet).status() == 200
   })
 }
+
+fn ask_with_url(after_mark: Str, body: Str) -> Reply {
+  anonymous().post("/answers?{after_mark}", body)
+}
+
+fn expect_refusal_of_url(reply: Reply) {
+  expect reply.status() == 400
+  expect reply.text_at("message") == "a query's fields go in the body, and not in the URL"
+}
+
+test "a query with anything after a ? in its URL is refused, and files nothing" {
+  scenarios.run(main, () => {
+    _ = file("gannet", gannet())
+    plain = query("[24,24,24]", "-10")
+    named = query("[24,24,24]", "-10", gm: "1.5{in_gannet}")
+    for after_mark in ["vessel=gannet&bay=1", "x", "?", "&", "="] {
+      expect_refusal_of_url(ask_with_url(after_mark, plain))
+    }
+
+    expect_refusal_of_url(ask_with_url("bay=2", named))
+    expect count_writes_containing(`{"tier_weights_t":`) == 0
+    expect usage_in(ask_with_url("", plain)) == "81 racking pass"
+    expect usage_in(ask(named)) == "110 racking fail"
+  })
+}
+
+test "a query whose fields are all in its URL is told where they go" {
+  scenarios.run(main, () => {
+    for body in ["", `{}`] { expect_refusal_of_url(ask_with_url("row_offset_m=5", body)) }
+  })
+}
+
+test "other routes ignore what's after a ? in their URL" {
+  scenarios.run(main, () => {
+    filed = file("gannet?x=1", gannet())
+    expect filed.text_at("name") == "gannet" and on_file("gannet?x=1").body == filed.body
+    answer = ask(query())
+    expect anonymous().get("/answers/{answer.text_at("id")}?x=1").body == answer.body
+    expect anonymous().get("/healthz?x=1").status() == 200
+  })
+}
