@@ -79,7 +79,16 @@ fn ask(_: Anyone<NoLimit>, request: Request, question: Question) -> ShownAnswer 
       >= 1_200 * result.answer.value.assessment.tiers.size
   }
 
+  // Nothing that's sent in the URL is passed over. Such a query gets no answer, and files nothing.
+  claim if goes_on_after_a_mark(request.target()) {
+    fails and saved_state.Database<State>.change<Answer> never called
+  }
+
   with_usage(find_or_file(request, question))
+}
+
+spec fn goes_on_after_a_mark(url: Str) -> Bool {
+  any at in 0..url.size - 1 { url[at] == '?' }
 }
 
 fn find_or_file(request: Request, question: Question) -> Answer {

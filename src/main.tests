@@ -944,3 +944,17 @@ test "other routes ignore what's after a ? in their URL" {
     expect anonymous().get("/healthz?x=1").status() == 200
   })
 }
+
+type UrlChar = Ascii where '!' <= it <= '~' and it != '#'
+type AfterMark = List<UrlChar> where 1 <= it.size <= 40
+
+test "whatever follows the ? in a query's URL, it's refused, even if its answer is on file" (
+  drawn: AfterMark,
+) {
+  scenarios.run(main, () => {
+    expect ask(query()).status() == 200
+    var after_mark = ""
+    for c in drawn { after_mark.push(c) }
+    expect_refusal_of_url(ask_with_url(after_mark, query()))
+  })
+}
