@@ -18,8 +18,10 @@ None.
 12. A query is refused if its vessel doesn't now have its bay, or its row is more than half the present breadth from the centreline, even if an answer is on file.
 13. An answer's `usage` comes from its own forces, and the limits that it was judged by. So revising a vessel never alters it, and nor does changing the assumed limits.
 14. A query whose stack is less than 1.2 m tall for each tier gets no answer and files nothing, with or without a vessel, even if an answer is on file. That answer can still be fetched by its id.
+15. A `POST /answers` with anything after a `?` in its URL gets no answer, and files nothing.
 
 ## Other rules
+- A query's URL is judged before its body, and its stack's height before its vessel, bay and row.
 - A tier that's lifting doesn't by itself exceed a limit, since its twistlocks may hold it. Nor does a force that just equals its limit.
 - Forces are given to the newton, and verdicts are drawn from those figures. Racking and uplift are rounded to the nearest, the weight above is rounded down, and the corner pull is rounded up. So rules 5 and 6 are about the reported figures, which can be half a newton from the unrounded ones.
 - Tier weights are compared in order, so the same weights in another order get another answer.

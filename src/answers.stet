@@ -4,7 +4,7 @@ import format
 import json { Json }
 import settings
 import server/cached
-import server/http { Anyone, NoLimit, Request }
+import server/http { Anyone, Later, NoLimit, Request }
 import server/rules
 import server/saved_state
 import server/verbs { Verbs }
@@ -62,9 +62,11 @@ pub fn add_routes(edit router: http.Router<()>) {
 }
 
 // A query that's sent twice finds its own answer on file, so this needs no idempotency key.
-fn ask(_: Anyone<NoLimit>, request: Request, question: Question) -> ShownAnswer {
+fn ask(_: Anyone<NoLimit>, request: Request, body: Later<Question>) -> ShownAnswer {
   claim if succeeds {
-    any find_or_file(_, asked) returned found { asked == question and result == with_usage(found) }
+    any Later<Question>.read(_) returned sent {
+      any find_or_file(_, asked) returned found { asked == sent and result == with_usage(found) }
+    }
   }
 
   // The grade never contradicts the verdict beside it.
@@ -84,7 +86,12 @@ fn ask(_: Anyone<NoLimit>, request: Request, question: Question) -> ShownAnswer 
     fails and saved_state.Database<State>.change<Answer> never called
   }
 
-  with_usage(find_or_file(request, question))
+  // This comes first, since a body is likely to lack the fields that were put in the URL.
+  if request.target().find('?') is some(mark) and mark < request.target().size - 1 {
+    fail error.bad_request("a query's fields go in the body, and not in the URL")
+  }
+
+  with_usage(find_or_file(request, body.read()))
 }
 
 spec fn goes_on_after_a_mark(url: Str) -> Bool {
