@@ -958,3 +958,42 @@ test "whatever follows the ? in a query's URL, it's refused, even if its answer 
     expect_refusal_of_url(ask_with_url(after_mark, query()))
   })
 }
+
+test "a query's figures may have exponents in quotes, with the same ranges and places" {
+  scenarios.run(main, () => {
+    own = ask_at("")
+    expect ask(query(`["2.4e1",24,"240E-1"]`, `"1E+1"`, `"78e-1"`, `"1.5E0"`)).body == own.body
+    for row in [`"1e3"`, `"1e-4"`, `"1e"`, `"e1"`, `" 1e1"`, `"+1e1"`, `"01e1"`, `"1e1,2"`, `""`] {
+      expect_refusal(ask(query(row: row)), "row_offset_m")
+    }
+
+    finest = ask(query(gm: "0.00000000000000001"))
+    expect finest.status() == 200 and ask(query(gm: `"1E-17"`)).body == finest.body
+    expect_refusal(ask(query(gm: `"1e-18"`)), "metacentric_height_m")
+    expect_refusal(ask(query(weights: `[24,"2e3"]`)), "tier_weights_t[1]")
+  })
+}
+
+test "a vessel's figures may have exponents in quotes, but its whole numbers can't be quoted" {
+  scenarios.run(main, () => {
+    first = file("gannet", gannet())
+    again = file("gannet", gannet(roll: `"2.8e1"`, pull: `"2.5E+2"`))
+    expect again.int_at("revision") == 1 and again.body == first.body
+    expect_refusal(file("gannet", gannet(pull: `"5.1e3"`)), "bays[0].corner_pull_limit_kn")
+
+    for whole in [`"0"`, `"1"`, `"1e0"`] {
+      expect_refusal(file("gannet", feeder(whole)), "replaces")
+      expect_refusal(file("gannet", feeder("1", bays: [bay(whole)])), "bays[0].bay")
+      expect_refusal(ask_at(",\"vessel\":\"gannet\",\"bay\":{whole}"), "bay")
+    }
+  })
+}
+
+test "a vessel's name may look like a number" {
+  scenarios.run(main, () => {
+    _ = file("1e1", feeder())
+    _ = file("10", feeder(roll: "20"))
+    expect ask_in("1e1", 2, row: `"1e1"`).json_at("key.particulars.roll_degrees") == "28.000"
+    expect ask_in("10", 2, row: `"1e1"`).json_at("key.particulars.roll_degrees") == "20.000"
+  })
+}
