@@ -8,6 +8,7 @@ import server/scenarios {
 import ./lashing
 import ./stack { Degrees, Kilonewtons, Metres, Particulars, Query, assumed }
 import ./usage { usage_of }
+import ./vessel { Filing }
 
 with scenarios
 
@@ -995,5 +996,68 @@ test "a vessel's name may look like a number" {
     _ = file("10", feeder(roll: "20"))
     expect ask_in("1e1", 2, row: `"1e1"`).json_at("key.particulars.roll_degrees") == "28.000"
     expect ask_in("10", 2, row: `"1e1"`).json_at("key.particulars.roll_degrees") == "20.000"
+  })
+}
+
+// How to write a figure. Its point is moved by `shift` places, and an exponent makes up for that.
+data Spelling { shift: Shift, is_capital: Bool, has_plus: Bool, padding: Padding }
+type Shift = Int where -40 <= it <= 40
+type Padding = Int where 0 <= it <= 5
+
+fn Spelling.of(self, figure: Str) -> Text {
+  (whole, fraction) = figure.trim_prefix("-").cut('.')
+  zeros = "0".repeat(@shift.abs() + 1)
+  digits = "{zeros}{whole}{fraction else ""}{zeros}"
+  point = zeros.size + whole.size - @shift
+  first = min(digits.skip(0, "0"), point - 1)
+  sign = if figure.starts_with("-") { "-" } else { "" }
+  letter = if @is_capital { "E" } else { "e" }
+  exponent_sign = if @shift < 0 { "-" } else if @has_plus { "+" } else { "" }
+  exponent = "{letter}{exponent_sign}{"0".repeat(@padding)}{@shift.abs()}"
+  "{sign}{digits[first..point]}.{digits[point..]}{exponent}"
+}
+
+// Every decimal in `body` is written in that way, whichever field it's in. A decimal is a number
+// that has a point, as `json.encode` always gives it.
+fn Spelling.applied_to(self, body: Str, is_quoted: Bool) -> Text {
+  quote = if is_quoted { `"` } else { "" }
+  var respelled = "", at = 0
+  while at < body.size {
+    end = max(body.skip(at, figure_chars), at + 1)
+    piece = body[at..end]
+    respelled.add(if piece.has('.') { "{quote}{@of(piece)}{quote}" } else { piece })
+    at = end
+  }
+
+  respelled
+}
+
+const figure_chars = ascii_set("-.0123456789")
+
+test "however a query's figures are written, bare or in quotes, it gets the same reply" (
+  sent: Query,
+  spelling: Spelling,
+) {
+  scenarios.run(main, () => {
+    body = json.encode(raised_if_refused(sent))
+    plain = ask(body)
+    expect plain.status() == 200
+    for is_quoted in [false, true] {
+      expect ask(spelling.applied_to(body, is_quoted)).body == plain.body
+    }
+  })
+}
+
+test "however a vessel's figures are written, bare or in quotes, it gets the same reply" (
+  sent: Filing,
+  spelling: Spelling,
+) {
+  scenarios.run(main, () => {
+    body = json.encode(Filing { ..sent, replaces: 0 })
+    plain = file("skua", body)
+    expect plain.status() == 200
+    for is_quoted in [false, true] {
+      expect file("skua", spelling.applied_to(body, is_quoted)).body == plain.body
+    }
   })
 }
