@@ -19,13 +19,14 @@ None.
 13. An answer's `usage` comes from its own forces, and the limits that it was judged by. So revising a vessel never alters it, and nor does changing the assumed limits.
 14. A query whose stack is less than 1.2 m tall for each tier gets no answer and files nothing, with or without a vessel, even if an answer is on file. That answer can still be fetched by its id.
 15. A `POST /answers` with anything after a `?` in its URL gets no answer, and files nothing.
+16. Quoting a figure never changes the reply to a request that's accepted. Any figure that's accepted bare is accepted in quotes, with the same exact value, in a query and in a vessel.
 
 ## Other rules
 - A query's URL is judged before its body, and its stack's height before its vessel, bay and row.
 - A tier that's lifting doesn't by itself exceed a limit, since its twistlocks may hold it. Nor does a force that just equals its limit.
 - Forces are given to the newton, and verdicts are drawn from those figures. Racking and uplift are rounded to the nearest, the weight above is rounded down, and the corner pull is rounded up. So rules 5 and 6 are about the reported figures, which can be half a newton from the unrounded ones.
 - Tier weights are compared in order, so the same weights in another order get another answer.
-- A number may also be sent in quotes, as in `"1.5"`, and it has the same key either way. The whole numbers `bay` and `replaces` may not.
+- A body of over 64 KiB gets a 413, and any quotes around its figures count towards that.
 - Two very close metacentric heights may show the same figures, but they're still separate answers with their own ids.
 - A metacentric height of zero or less is refused, since such a vessel has no steady roll about upright.
 - Answers never expire. One from an older version of the model can still be fetched by its id. Going back to an older model brings back its version number and its answers.

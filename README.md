@@ -23,7 +23,7 @@ It listens on 127.0.0.1:8080 and saves its answers and vessels in data/, where i
 | `metacentric_height_m` | The vessel's GM | over 0, to 90 | 17 |
 | `vessel`, `bay` | A filed vessel's name, and one of its bays. Send both or neither | | |
 
-A number that's out of range, or needs more places, gets a 400 that names its field. It's never rounded. Every field goes in the body, so a query with anything after a `?` in its URL gets a 400 that says so.
+A number that's out of range, or needs more places, gets a 400 that names its field. It's never rounded. Any figure, here or in a vessel, may be sent in quotes, as in `"1.5"` or `"1E+1"`, and has the same exact value. The whole numbers `bay` and `replaces` may not. Every field goes in the body, so a query with anything after a `?` in its URL gets a 400 that says so.
 
 **Send the whole stack's height, and not one box's.** A stack that's less than 1.2 m tall for each tier can't exist, so it gets a 400 that names `stack_height_m`. Exactly 1.2 m is allowed, so half-height boxes are answered. That means that **the rule misses this mistake with two tiers,** since one box of 2.6 m is as tall as two half-height ones. If an earlier build answered a stack that's too short, the query is now refused, but that answer can still be fetched by its id, and shouldn't be relied on.
 

@@ -8,6 +8,7 @@ import server/http { Anyone, Later, NoLimit, Request }
 import server/rules
 import server/saved_state
 import server/verbs { Verbs }
+import ./figures { Figures }
 import ./lashing { Assessment }
 import ./model { model_version }
 import ./question { Question }
@@ -62,10 +63,12 @@ pub fn add_routes(edit router: http.Router<()>) {
 }
 
 // A query that's sent twice finds its own answer on file, so this needs no idempotency key.
-fn ask(_: Anyone<NoLimit>, request: Request, body: Later<Question>) -> ShownAnswer {
+fn ask(_: Anyone<NoLimit>, request: Request, body: Later<Figures<Question>>) -> ShownAnswer {
   claim if succeeds {
-    any Later<Question>.read(_) returned sent {
-      any find_or_file(_, asked) returned found { asked == sent and result == with_usage(found) }
+    any Later<Figures<Question>>.read(_) returned sent {
+      any find_or_file(_, asked) returned found {
+        asked == sent.value and result == with_usage(found)
+      }
     }
   }
 
@@ -91,7 +94,7 @@ fn ask(_: Anyone<NoLimit>, request: Request, body: Later<Question>) -> ShownAnsw
     fail error.bad_request("a query's fields go in the body, and not in the URL")
   }
 
-  with_usage(find_or_file(request, body.read()))
+  with_usage(find_or_file(request, body.read().value))
 }
 
 spec fn goes_on_after_a_mark(url: Str) -> Bool {

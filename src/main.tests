@@ -964,8 +964,8 @@ test "a query's figures may have exponents in quotes, with the same ranges and p
   scenarios.run(main, () => {
     own = ask_at("")
     expect ask(query(`["2.4e1",24,"240E-1"]`, `"1E+1"`, `"78e-1"`, `"1.5E0"`)).body == own.body
-    for row in [`"1e3"`, `"1e-4"`, `"1e"`, `"e1"`, `" 1e1"`, `"+1e1"`, `"01e1"`, `"1e1,2"`, `""`] {
-      expect_refusal(ask(query(row: row)), "row_offset_m")
+    for row in ["1e3", "1e-4", "1e", "e1", " 1e1", "1e1 ", "+1e1", "01e1", "1e1,2", ""] {
+      expect_refusal(ask(query(row: json.quote(row))), "row_offset_m")
     }
 
     finest = ask(query(gm: "0.00000000000000001"))
@@ -987,6 +987,25 @@ test "a vessel's figures may have exponents in quotes, but its whole numbers can
       expect_refusal(file("gannet", feeder("1", bays: [bay(whole)])), "bays[0].bay")
       expect_refusal(ask_at(",\"vessel\":\"gannet\",\"bay\":{whole}"), "bay")
     }
+  })
+}
+
+test "the rest of a body is judged in the same way, whether or not a figure is quoted" {
+  scenarios.run(main, () => {
+    _ = file("gannet", gannet())
+    places = [
+      `,"vessel":"gannet","bay":1.0`,
+      `,"vessel":"gannet","bay":"1"`,
+      `,"vessel":null`,
+      `,"wind_m":"4e1"`,
+    ]
+
+    for place in places {
+      expect ask_at(place, row: `"1e1"`).body == ask_at(place, row: "1e1").body
+    }
+
+    expect ask_at(`,"row_offset_m":"1e1"`, row: `"1e1"`).status() == 400
+    expect ask_at("", row: "{"[".repeat(20_000)}{"]".repeat(20_000)}").status() == 400
   })
 }
 

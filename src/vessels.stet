@@ -4,6 +4,7 @@ import server/http { Anyone, NoLimit, Request, WithSlashes }
 import server/rules
 import server/saved_state
 import server/verbs { Verbs }
+import ./figures { Figures }
 import ./state { database, State }
 import ./vessel { Filing, Vessel, VesselName }
 
@@ -13,11 +14,11 @@ pub fn add_routes(edit router: http.Router<()>) {
 }
 
 // A filing that's sent twice equals what's on file, so this needs no idempotency key.
-fn file(_: Anyone<NoLimit>, name: WithSlashes, filing: Filing) -> Vessel {
+fn file(_: Anyone<NoLimit>, name: WithSlashes, filing: Figures<Filing>) -> Vessel {
   // The reply is what this filing left on file under this name, in a change that has been saved.
   claim if succeeds {
     (any State.file_vessel(_, named, sent) returned filed {
-      named == name.text and sent == filing and filed == result
+      named == name.text and sent == filing.value and filed == result
     }) and any saved_state.Database<State>.change<Vessel>(_, _) returned saved { saved == result }
   }
 
@@ -29,7 +30,7 @@ fn file(_: Anyone<NoLimit>, name: WithSlashes, filing: Filing) -> Vessel {
   )
 
   database.change(rules.no_caller(), (state, _) => {
-    state.file_vessel(valid_name, filing)
+    state.file_vessel(valid_name, filing.value)
       else fail error.with_field(error.conflict("isn't the present revision"), "replaces")
   })
 }

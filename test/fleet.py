@@ -71,6 +71,8 @@ with server():
     name = "z" * 40
     vessel = file(name, 0, 45, 4, [bay(999 - at, 50, 4999.999) for at in range(100)])
     assert [each["bay"] for each in vessel["bays"]] == list(range(900, 1000))
+    quoted = [bay(999 - at, "5e1", "4.999999E+3") for at in range(100)]
+    assert file(name, 0, "4.5e1", "40e-1", quoted) == vessel
     tallest = {
         "tier_weights_t": [1000] * 100,
         "row_offset_m": -50,

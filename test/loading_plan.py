@@ -40,6 +40,9 @@ with server():
     assert largest["assessment"]["tiers"][0]["weight_above_kn"] == 981_000
     assert largest["assessment"]["limit_exceeded"]
 
+    # These spellings take the body close to its limit of 64 KiB.
+    assert ask(["1" + "0" * 640 + "e-637"] * 100, "-1E+2", "1e3", "9e1") == largest
+
 with server():
     for answer in [*by_stack.values(), largest]:
         assert json.loads(call("/answers/" + answer["id"])) == answer, answer

@@ -1,0 +1,39 @@
+// Reads a request's body, in which any figure may be sent in quotes.
+//
+// The JSON library reads a quoted Decimal only if it has no exponent. So if a body is refused, the
+// quotes are taken off its figures, and the server's own reader judges it again.
+import json { Json }
+import server/http { Input, Request }
+
+// A handler's input, in place of a plain T.
+pub data Figures<T> { value: T }
+
+pub Figures<T: Input + Json + Owned> is Input {
+  source = :body
+  fn read(request: Request, name: Str) -> Figures<T> {
+    sent = request.any_sent()
+    value = sent.read<T>(name) catch refusal {
+      var body = sent.read<json.Tree>(name) catch _ { fail refusal }
+      unquote(edit body, is_figure: false)
+      request.with_body(body.json()).any_sent().read<T>(name)
+    }
+
+    Figures { value }
+  }
+}
+
+// A figure's name ends in its unit. That tells it from a whole number such as `bay`, which may not
+// be quoted, and from a vessel's name, which may look like a number.
+const units: List<Text> = ["_t", "_m", "_kn", "_degrees"]
+
+// allow(may-not-terminate): it walks a tree, which the server reads to a depth of 100 at most
+fn unquote(edit value: json.Tree, is_figure: Bool) {
+  match edit value {
+    :text(quoted) => if is_figure and json.Number.of(quoted) is some(bare) { value = :number(bare) }
+    :list(items) => for edit item in items { unquote(edit item, is_figure) }
+    :object(fields) => fields.edit_each((name, member) => {
+      unquote(edit member, units.any(unit => name.ends_with(unit)))
+    })
+    else => {}
+  }
+}
