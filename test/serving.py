@@ -48,11 +48,12 @@ def wait_until_ready():
 
 
 @contextlib.contextmanager
-def server():
-    process = subprocess.Popen([os.environ["PROGRAM"]])
+def server(**settings):
+    """Yields the server's process, and kills it afterwards if it's still running."""
+    process = subprocess.Popen([os.environ["PROGRAM"]], env={**os.environ, **settings})
     try:
         wait_until_ready()
-        yield
+        yield process
     finally:
         process.kill()
         process.wait()
