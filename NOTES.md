@@ -4,6 +4,8 @@
 None.
 
 ## Rules that must always hold
+Rules 7, 9 and 10 don't reach across a restore from a backup, which loses what was saved since (see README.md).
+
 1. A row and its mirror across the centreline get identical forces, and share one answer.
 2. Putting a key in canonical form a second time leaves it unchanged.
 3. Two queries whose metacentric heights differ never share an answer, however small the difference.

@@ -9,7 +9,33 @@ Planners can file their own vessels, and ask about a bay on one. **If a query na
     stet build
     tmp/main
 
-It listens on 127.0.0.1:8080 and saves its answers and vessels in data/, where it reserves up to 350 MB. Set `HOST`, `PORT` or `DATA` to change those, and `HOSTS` to the names that it's called by. Nobody signs in, so anyone who can reach it can add and read answers, and read or revise any vessel. Keep it on a private network. Back up data/ before you upgrade from a build without vessels, since that build refuses data that has them.
+It listens on 127.0.0.1:8080 and saves its answers and vessels in data/, where it reserves up to 350 MB. Set `HOST`, `PORT` or `DATA` to change those, and `HOSTS` to the names that it's called by. Nobody signs in, so anyone who can reach it can add and read answers, and read or revise any vessel. Keep it on a private network. Back up data/, as below, before you upgrade from a build without vessels, since that build refuses data that has them.
+
+### Backing up
+**Never copy data/ while the server runs, or after a crash.** Such a copy may not open. Worse, if it's cut short, it can open at an earlier revision of a vessel, and pass stacks by limits that were replaced. A clean stop records where the data ends, in data/state.end, and a copy that has that file is refused if it's cut short.
+
+1. Stop the server cleanly, with SIGTERM or Ctrl-C, and wait until it has exited with status 0. If it crashed, was killed or gave another status, start it, wait until `GET /healthz` answers, and stop it again.
+2. Set `BACKUP` to a folder that doesn't exist yet, on another disk, with no slash at its end. Then run this, with your own folder in place of data if you set `DATA`:
+   ```sh
+   test ! -e "$BACKUP" && mkdir "$BACKUP.part" && cp -Rp data/. "$BACKUP.part" &&
+     diff -r data "$BACKUP.part" && sync && mv "$BACKUP.part" "$BACKUP" && echo "Backed up"
+   ```
+   Unless it prints "Backed up", you have no new backup. A folder whose name ends in .part is unfinished, so remove it, and never restore it.
+3. Start the server again.
+
+### Restoring
+**A restore loses every answer and revision that was saved since the backup.** So a vessel may be back at limits that were replaced. Its revision numbers are also given out again, so a change that a planner prepared before the restore can be accepted, and put back a higher limit.
+
+1. Stop the server, if it's running, and wait until it has exited. Tell the planners to stop asking and revising.
+2. Set `BACKUP` to the backup's folder, and run this. It keeps any present data in a folder named data.replaced.*, since a backup mustn't be mixed with other files.
+   ```sh
+   mkdir data.part && cp -Rp "$BACKUP/." data.part && diff -r "$BACKUP" data.part && sync &&
+     { test ! -e data || mv data "$(mktemp -d data.replaced.XXXXXX)"; } &&
+     mv data.part data && echo "Restored"
+   ```
+   Unless it prints "Restored", remove data.part, and try again.
+3. Start the server with `DATA_THERE=1`, so that it won't start empty. If it exits with status 4, the backup is damaged, so restore another.
+4. **Planners must fetch each vessel with `GET /vessels/NAME`, and check its figures, before they ask about it or revise it.** They should file again any change that was lost, with `replaces` from that fetch, and drop any change that they had prepared before.
 
 ## Asking
 
@@ -158,4 +184,5 @@ The two rules above that begin "No request" are proved, and are also checked at 
 - That a vessel's name and figures are accepted or refused as above, that a stale change gets a 409, and that `GET /vessels/NAME` shows what's on file.
 - That a query sees every revision that was acknowledged before it, and that just one of two racing changes wins. Both rest on the store, and are tried under simulated races.
 - That data from the build before vessels still opens, and its answer is given byte for byte, with `usage` added.
+- That the commands above back up and restore a vessel and its answer, and that such a backup is refused if its last write is cut short.
 - That src/model.stet lists the assumed limits for each version, and that a fetched answer goes without `usage` only if it names no vessel and this build doesn't know its version.
