@@ -87,6 +87,10 @@ Each tier has two shares: its reported racking and its reported corner pull, eac
 
 **Colour a plan by `grade`, and not by `percent`.** A stack that's over a limit by less than half a percent shows 100, and its grade is `fail`.
 
+**`pass` and `narrow_pass` don't say that a stack is safe to load.** They leave out two things:
+- **Racking can be greater before the end of the roll,** which is the only moment that the model takes. That happens in a low outer row, far from the centreline and close above the roll axis, on a very stiff vessel, whose GM is large for its roll radius. For example, take a roll of 35, a roll radius of 7.5 m, a GM of 7 m and a deck height of 2 m. Tiers of 26 and 19 t, 5.2 m tall and 12 m out, get 147.824 kN and `narrow_pass` against a limit of 150, but rack at 151.4 kN partway through the roll.
+- **Crushing, box ratings and deck strength aren't checked.** One tier of 100 t on the centreline gets `pass`.
+
 ## Your own vessel
 
     curl -X PUT 127.0.0.1:8080/vessels/skua --json '{"replaces": 0, "roll_degrees": 28, "roll_radius_m": 9.75, "breadth_m": 25,

@@ -1,4 +1,5 @@
-// The forces on a stack at the end of the vessel's design roll, where they're greatest.
+// The forces on a stack at the end of the vessel's design roll. They're usually greatest there, but
+// a low outer row on a very stiff vessel racks harder partway through, as README.md warns.
 //
 // The vessel rolls both ways, and the worse way for a stack is the one that raises its row. So only
 // the row's distance from the centreline matters, and that's all that a key has.

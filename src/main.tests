@@ -1080,3 +1080,14 @@ test "however a vessel's figures are written, bare or in quotes, it gets the sam
     }
   })
 }
+
+test "the stacks in README.md's warning of what a pass leaves out are graded as it says" {
+  scenarios.run(main, () => {
+    _ = file("auk", feeder(roll: "35", radius: "7.5", bays: [bay("1", deck: "2")]))
+    low_outer = ask(query("[26,19]", "12", "5.2", `7,"vessel":"auk","bay":1`))
+    expect low_outer.json_at("assessment.tiers.0.racking_kn") == "147.824"
+    expect usage_in(low_outer) == "99 racking narrow_pass"
+    expect low_outer.int_at("model_version") == 1
+    expect usage_in(ask(query("[100]", "0", "2.6"))) == "66 racking pass"
+  })
+}
