@@ -114,6 +114,13 @@ fn find_or_file(request: Request, question: Question) -> Answer {
     (result.key.particulars is none) == (question.vessel is none)
   }
 
+  // Only a stack that can exist gets one, whatever is on file, and any other files nothing.
+  claim if succeeds {
+    result.key.stack_height_m.units >= 1_200 * result.key.tier_weights_t.size
+  }
+
+  claim if not question.could_exist() { saved_state.Database<State>.change<Answer> never called }
+
   // It has the forces and verdicts that this build works out for that key, whatever is on file.
   claim if succeeds { result.assessment == lashing.assess(result.key) }
 
@@ -133,6 +140,7 @@ fn find_or_file(request: Request, question: Question) -> Answer {
 
   prove key == question.key_with(key.particulars)
   prove (key.particulars is none) == (question.vessel is none)
+  prove key.stack_height_m.units >= 1_200 * key.tier_weights_t.size
   if on_file is some(filed) { return filed }
 
   assessment = settings.Given<Assessments>.get().ask(key)

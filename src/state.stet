@@ -76,6 +76,9 @@ pub fn State.file(edit self, take answer: Answer) -> Answer {
   // The assessment has come through the cache, which a proof can't see into, so this is checked.
   require answer.is_current()
 
+  // The rules' proof can't carry this from where the key was made, so it's checked too.
+  require answer.key.is_tall_enough()
+
   claim @answers.row(answer.slot()) == result
   claim result.key == answer.key and result.model_version == model_version
   claim result.assessment == assess(answer.key)
