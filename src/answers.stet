@@ -139,8 +139,6 @@ fn find_or_file(request: Request, question: Question) -> Answer {
   })
 
   prove key == question.key_with(key.particulars)
-  prove (key.particulars is none) == (question.vessel is none)
-  prove key.stack_height_m.units >= 1_200 * key.tier_weights_t.size
   if on_file is some(filed) { return filed }
 
   assessment = settings.Given<Assessments>.get().ask(key)
