@@ -155,6 +155,10 @@ Usage:
 - Showing `usage` changes nothing else in an answer.
 - An answer from `POST /answers` always has a `usage`, and its grade is `fail` just when `limit_exceeded` is true.
 
+Queries that are refused:
+- A query whose stack is less than 1.2 m tall for each tier gets no answer and files nothing, with or without a vessel, and whatever is on file. No other stack is refused a key for its height.
+- A query with anything after a `?` in its URL gets no answer, and files nothing.
+
 Queries on a vessel. **That a query sees the latest revision is only tested.** These rules are about the revision that it sees:
 - A query is answered only if it names both a vessel and a bay, or neither. The vessel has to be on file and have that bay, and the row has to be within half its breadth of the centreline.
 - The answer's particulars are those of that vessel and bay, all from one revision. A query without a vessel has none.
@@ -173,7 +177,7 @@ A proof can't see into the cache or the disk, so two things are checked on every
 
 `GET /answers/ID` isn't checked in this way, since it shows an answer as it was given.
 
-The two rules above that begin "No request" are proved, and are also checked at every write.
+The two rules above that begin "No request" are proved, and are also checked at every write. It's also checked at every write that a new answer's stack has 1.2 m for each tier.
 
 ## What's checked at each build
 - The model's version changes when its results do, as far as the samples in src/model.stet show (see The model). A change that affects only other stacks would be missed, and then the check above refuses the stale answers.
@@ -181,6 +185,8 @@ The two rules above that begin "No request" are proved, and are also checked at 
 ## What's only tested
 - The racking and uplift figures themselves, and their rounding. They're compared with a hand-worked case, and with a plain model that rolls both ways, on generated queries and at the ends of every range. That model makes the same assumptions, and nothing has been compared with a real ship's lashing manual.
 - That a valid query is answered, including one at either end of each range, and that a number just outside its range, or too fine, is refused.
+- That a figure has the same value and reply in quotes as bare, in a query and in a vessel, and that `bay` and `replaces` are refused in quotes.
+- That a stack that's too short, or a URL with anything after its `?`, gets a 400 that says so, and that an earlier build's answer for such a stack can still be fetched unchanged.
 - That the reply's JSON shows the answer faithfully, and that `GET /answers/ID` finds the answer with that id.
 - That a query with a wrong vessel, bay or row gets a 400 that names the field, and files nothing.
 - That queries get the same id just when they have the same key, even when planners ask at the same time.
