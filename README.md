@@ -29,11 +29,12 @@ It listens on 127.0.0.1:8080 and saves its answers and vessels in data/, where i
 1. Stop the server, if it's running, and wait until it has exited. Tell the planners to stop asking and revising.
 2. Set `BACKUP` to the backup's folder, and run this. It keeps any present data in a folder named data.replaced.*, since a backup mustn't be mixed with other files.
    ```sh
-   mkdir data.part && cp -Rp "$BACKUP/." data.part && diff -r "$BACKUP" data.part && sync &&
+   ls "$BACKUP/state.end" && mkdir data.part && cp -Rp "$BACKUP/." data.part &&
+     diff -r "$BACKUP" data.part && sync &&
      { test ! -e data || mv data "$(mktemp -d data.replaced.XXXXXX)"; } &&
      mv data.part data && echo "Restored"
    ```
-   Unless it prints "Restored", remove data.part, and try again.
+   Unless it prints "Restored", remove any data.part, and try again. A backup that has no state.end is incomplete, so use another.
 3. Start the server with `DATA_THERE=1`, so that it won't start empty. If it exits with status 4, the backup is damaged, so restore another.
 4. **Planners must fetch each vessel with `GET /vessels/NAME`, and check its figures, before they ask about it or revise it.** They should file again any change that was lost, with `replaces` from that fetch, and drop any change that they had prepared before.
 

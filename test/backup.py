@@ -94,3 +94,7 @@ journal.write_bytes(journal.read_bytes().rstrip(b"\0")[:-60])
 assert follow("Restoring", "tuesday")
 started = subprocess.run([os.environ["PROGRAM"]], env={**os.environ, "DATA_THERE": "1"}, timeout=30)
 assert started.returncode == 4, started
+
+# Without the record of its clean stop, the server couldn't tell that, so it isn't restored at all.
+pathlib.Path("tuesday/state.end").unlink()
+assert not follow("Restoring", "tuesday") and pathlib.Path("data/state.end").exists()
