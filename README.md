@@ -9,7 +9,7 @@ Planners can file their own vessels, and ask about a bay on one. **If a query na
     stet build
     tmp/main
 
-It listens on 127.0.0.1:8080 and saves its answers and vessels in data/, where it reserves up to 350 MB. Set `HOST`, `PORT` or `DATA` to change those, and `HOSTS` to the names that it's called by. Nobody signs in, so anyone who can reach it can add and read answers, and read or revise any vessel. Keep it on a private network. Back up data/, as below, before you upgrade from a build without vessels, since that build refuses data that has them.
+It listens on 127.0.0.1:8080 and saves its answers and vessels in data/, where it reserves up to 350 MB. Set `HOST`, `PORT` or `DATA` to change those, and `HOSTS` to the names that it's called by. Nobody signs in, so anyone who can reach it can add and read answers, and read or revise any vessel. There are no quotas, so one client can fill the disk. Keep it on a private network. Back up data/, as below, before you upgrade from a build without vessels, since that build refuses data that has them.
 
 ### Backing up
 **Never copy data/ while the server runs, or after a crash.** Such a copy may not open. Worse, if it's cut short, it can open at an earlier revision of a vessel, and pass stacks by limits that were replaced. A clean stop records where the data ends, in data/state.end, and a copy that has that file is refused if it's cut short.
