@@ -5,29 +5,16 @@ import server/scenarios {
   Reply, anonymous, becomes_true, count_writes_containing, kill, power_loss, set_disk_fault, start,
   wait,
 }
+import ./bodies {
+  Fields, bay, equal_tiers, feeder, feeder_bays, gannet, heavy_stack, place, query, query_about,
+  vessel_with,
+}
 import ./lashing
 import ./stack { Degrees, Kilonewtons, Metres, Particulars, Query, assumed }
 import ./usage { usage_of }
 import ./vessel { Filing }
 
 with scenarios
-
-// Each argument is JSON, so that a test can choose how a number is written.
-fn query(
-  weights: Str = "[24,20,12]",
-  row: Str = "5",
-  height: Str = "7.8",
-  gm: Str = "1.5",
-) -> Text {
-  fields = [
-    "\"tier_weights_t\":{weights}",
-    "\"row_offset_m\":{row}",
-    "\"stack_height_m\":{height}",
-    "\"metacentric_height_m\":{gm}",
-  ]
-
-  "\{{fields.join(",")}}"
-}
 
 fn ask(body: Str) -> Reply { anonymous().post("/answers", body) }
 
@@ -140,9 +127,9 @@ test "a number at either end of its range is accepted as it was sent" {
 test "a field that's missing, unknown or sent twice is refused" {
   scenarios.run(main, () => {
     expect ask(query().replace(`"row_offset_m":5,`, "")).status() == 400
-    expect ask(query(gm: `1.5,"wind_m_per_s":40`)).status() == 400
-    expect ask(query(gm: `1.5,"metacentric_height_m":3`)).status() == 400
-    expect ask(query(gm: "1.5,\"particulars\":{json.encode(assumed)}")).status() == 400
+    expect ask(query(more: [("wind_m_per_s", "40")])).status() == 400
+    expect ask(query(more: [("metacentric_height_m", "3")])).status() == 400
+    expect ask(query(more: [("particulars", json.encode(assumed))])).status() == 400
   })
 }
 
@@ -223,15 +210,14 @@ fn expect_answer_to(body: Str, reply: Reply, particulars: Particulars? = none) {
 }
 
 // If `sent` is too short, this checks that it's refused, and returns it at the least height that's
-// allowed. `place` is as for `ask_at`.
-fn raised_if_refused(sent: Query, place: Str = "") -> Query {
+// allowed.
+fn raised_if_refused(sent: Query, more: Fields = []) -> Query {
   plain = Query { ..sent, particulars: none }
   least = Metres.units(1_200 * sent.tier_weights_t.size)
   if sent.stack_height_m >= least { return plain }
 
   for stack_height_m in [sent.stack_height_m, least - 0.001] {
-    body = json.encode(Query { ..plain, stack_height_m })
-    expect_refusal(ask(body.replace("}", "{place}}")), "stack_height_m")
+    expect_refusal(ask(query_about(Query { ..plain, stack_height_m }, more)), "stack_height_m")
   }
 
   Query { ..plain, stack_height_m: least }
@@ -239,7 +225,7 @@ fn raised_if_refused(sent: Query, place: Str = "") -> Query {
 
 test "any query gets its own key and that key's assessment" (sent: Query) {
   scenarios.run(main, () => {
-    body = json.encode(raised_if_refused(sent))
+    body = query_about(raised_if_refused(sent))
     expect_answer_to(body, ask(body))
   })
 }
@@ -332,42 +318,6 @@ test "whatever fails while planners ask together, each answer given is right, an
   })
 }
 
-fn bay(number: Str = "2", deck: Str = "7.5", racking: Str = "150", pull: Str = "250") -> Text {
-  fields = [
-    "\"bay\":{number}",
-    "\"deck_height_m\":{deck}",
-    "\"racking_limit_kn\":{racking}",
-    "\"corner_pull_limit_kn\":{pull}",
-  ]
-
-  "\{{fields.join(",")}}"
-}
-
-const feeder_bays: List<Text> = [
-  bay("6", deck: "5", racking: "160"),
-  bay("2"),
-  bay("10", racking: "165.217", pull: "202.975"),
-  bay("14", racking: "165.217", pull: "202.974"),
-]
-
-fn feeder(
-  replaces: Str = "0",
-  roll: Str = "28",
-  radius: Str = "9.75",
-  breadth: Str = "25",
-  bays: [Text] = feeder_bays,
-) -> Text {
-  fields = [
-    "\"replaces\":{replaces}",
-    "\"roll_degrees\":{roll}",
-    "\"roll_radius_m\":{radius}",
-    "\"breadth_m\":{breadth}",
-    "\"bays\":[{bays.join(",")}]",
-  ]
-
-  "\{{fields.join(",")}}"
-}
-
 fn numbered_bays(count: Size) -> List<Text> { List.filled_by(count, at => bay("{at + 1}")) }
 
 fn file(name: Str, body: Str) -> Reply { anonymous().put("/vessels/{name}", body) }
@@ -449,7 +399,7 @@ test "a vessel's figure that's out of range, too fine or missing is refused by n
 
     expect_refusal(file("skua", feeder().replace(`"replaces":0,`, "")), "replaces")
     expect_refusal(file("skua", feeder().replace(`"bay":2,`, "")), "bays[1].bay")
-    expect_refusal(file("skua", feeder(`0,"revision":1`)), "revision")
+    expect_refusal(file("skua", feeder(more: [("revision", "1")])), "revision")
     expect on_file("skua").status() == 404
   })
 }
@@ -513,11 +463,8 @@ test "while the disk is full, a vessel can be read or sent again, but not change
   })
 }
 
-// Asks about three tiers of 24 t. `place` is the JSON of the fields that name a vessel and a bay.
-fn ask_at(place: Str, row: Str = "-10") -> Reply { ask(query("[24,24,24]", row, gm: "1.5{place}")) }
-
 fn ask_in(name: Str, number: Int, row: Str = "-10") -> Reply {
-  ask_at(",\"vessel\":\"{name}\",\"bay\":{number}", row)
+  ask(heavy_stack(place(name, number), row))
 }
 
 fn per_tier(reply: Reply, field: Str) -> List<Text> {
@@ -576,11 +523,11 @@ test "a query that has no place on a vessel is refused by name, and files nothin
     expect_refusal(ask_in("petrel", 2), "vessel")
     expect_refusal(ask_in("Skua", 2), "vessel")
     expect_refusal(ask_in("a".repeat(9_000), 2), "vessel")
-    expect_refusal(ask_at(`,"bay":2`), "vessel")
-    expect_refusal(ask_at(`,"vessel":null,"bay":null`), "vessel")
+    expect_refusal(ask(heavy_stack([("bay", "2")])), "vessel")
+    expect_refusal(ask(heavy_stack([("vessel", "null"), ("bay", "null")])), "vessel")
     expect_refusal(ask_in("skua", 3), "bay")
     expect_refusal(ask_in("skua", 1_000), "bay")
-    expect_refusal(ask_at(`,"vessel":"skua"`), "bay")
+    expect_refusal(ask(heavy_stack([("vessel", `"skua"`)])), "bay")
     expect_refusal(ask_in("skua", 2, row: "12.501"), "row_offset_m")
 
     // An answer is filed under its key's text, which begins like this.
@@ -593,7 +540,7 @@ test "a query that has no place on a vessel is refused by name, and files nothin
 test "a query without a vessel never shares with one that has the assumed particulars" {
   scenarios.run(main, () => {
     _ = file("assumed", feeder(roll: "22", radius: "15.6", bays: [bay(deck: "12")]))
-    plain = ask_at("")
+    plain = ask(heavy_stack())
     named = ask_in("assumed", 2)
     expect named.json_at("assessment") == plain.json_at("assessment")
     expect named.text_at("id") != plain.text_at("id") and not plain.contains("particulars")
@@ -628,29 +575,14 @@ test "a revision changes later answers, keeps earlier ones, and can bring them b
   })
 }
 
-// A vessel whose bay 2 has these particulars, between two bays that don't.
-fn vessel_with(particulars: Particulars, replaces: Int = 0, breadth: Int = 25) -> Text {
-  Particulars { deck_height_m, racking_limit_kn, corner_pull_limit_kn, .. } = particulars
-  own = bay("2", "{deck_height_m}", "{racking_limit_kn}", "{corner_pull_limit_kn}")
-  bays = [bay("3", "1", "2", "3"), own, bay("1", "4", "5", "6")]
-  feeder(
-    "{replaces}",
-    "{particulars.roll_degrees}",
-    "{particulars.roll_radius_m}",
-    "{breadth}",
-    bays,
-  )
-}
-
 test "any stack in any bay gets its own key and that key's assessment, if its row fits" (
   sent: Query,
   particulars: Particulars,
 ) {
   scenarios.run(main, () => {
     expect file("skua", vessel_with(particulars, breadth: 100)).status() == 200
-    place = `,"vessel":"skua","bay":2`
-    body = json.encode(raised_if_refused(sent, place))
-    reply = ask(body.replace("}", "{place}}"))
+    body = query_about(raised_if_refused(sent, place("skua", 2)), place("skua", 2))
+    reply = ask(body)
     if -50 <= sent.row_offset_m <= 50 {
       expect_answer_to(body, reply, particulars)
     } else {
@@ -681,7 +613,7 @@ fn Design.particulars(self) -> Particulars {
 }
 
 fn expect_answer_by(design: Design, reply: Reply) {
-  expect_answer_to(query("[24,24,24]", "-10"), reply, design.particulars())
+  expect_answer_to(heavy_stack(), reply, design.particulars())
 }
 
 type Ship = skua | tern
@@ -802,7 +734,7 @@ fn usage_in(reply: Reply) -> Text {
 
 test "an answer shows how near its stack is to the assumed limits" {
   scenarios.run(main, () => {
-    reply = ask_at("")
+    reply = ask(heavy_stack())
     expect reply.json_at("usage") == `{"percent":81,"force":"racking","grade":"pass"}`
     expect reply.int_at("model_version") == 1
     expect anonymous().get("/answers/{reply.text_at("id")}").body == reply.body
@@ -821,7 +753,7 @@ test "an answer shows how near its stack is to its own bay's limits" {
     expect usage_in(ask_in("fulmar", 7)) == "50 corner_pull pass"
     expect usage_in(ask_in("fulmar", 8)) == "2030 corner_pull fail"
 
-    light_on_top = ask(query("[30,2,2]", "-10", gm: `1.5,"vessel":"fulmar","bay":8`))
+    light_on_top = ask(query("[30,2,2]", "-10", more: place("fulmar", 8)))
     expect per_tier(light_on_top, "corner_pull_kn")[..2] == ["4.046", "5.021"]
     expect usage_in(light_on_top) == "50 corner_pull pass"
   })
@@ -856,27 +788,16 @@ test "a shared answer has one usage, which a revision never alters" {
   })
 }
 
-const in_gannet = `,"vessel":"gannet","bay":1`
-
-fn gannet(roll: Str = "28", pull: Str = "250") -> Text {
-  feeder(roll: roll, bays: [bay("1", pull: pull)])
-}
-
-// Asks about `count` tiers of one weight. `place` is as for `ask_at`.
-fn ask_about(count: Size, weight: Str, height: Str, place: Str = "") -> Reply {
-  ask(query("[{"{weight},".repeat(count - 1)}{weight}]", "-10", height, "1.5{place}"))
-}
-
 test "a stack that's under 1.2 m tall for each tier is refused, and files nothing" {
   scenarios.run(main, () => {
     _ = file("gannet", gannet())
-    for place in ["", in_gannet] {
+    for more in [[], place("gannet", 1)] {
       replies = [
-        ask_about(6, "10", "2.6", place),
-        ask_about(6, "10", "7.199", place),
-        ask_about(1, "24", "1.199", place),
-        ask_about(1, "24", "0.001", place),
-        ask_about(100, "1", "119.999", place),
+        ask(equal_tiers(6, "10", "2.6", more)),
+        ask(equal_tiers(6, "10", "7.199", more)),
+        ask(equal_tiers(1, "24", "1.199", more)),
+        ask(equal_tiers(1, "24", "0.001", more)),
+        ask(equal_tiers(100, "1", "119.999", more)),
       ]
 
       for reply in replies {
@@ -891,17 +812,17 @@ test "a stack that's under 1.2 m tall for each tier is refused, and files nothin
 
 test "a stack that's at least 1.2 m tall for each tier is answered" {
   scenarios.run(main, () => {
-    expect usage_in(ask_about(6, "10", "15.6")) == "121 corner_pull fail"
-    expect usage_in(ask_about(1, "24", "1.2")) == "16 racking pass"
-    expect usage_in(ask_about(100, "1", "120")) == "2998 corner_pull fail"
+    expect usage_in(ask(equal_tiers(6, "10", "15.6"))) == "121 corner_pull fail"
+    expect usage_in(ask(equal_tiers(1, "24", "1.2"))) == "16 racking pass"
+    expect usage_in(ask(equal_tiers(100, "1", "120"))) == "2998 corner_pull fail"
     expect usage_in(ask(query("[24,20]", "-10", "2.591"))) == "43 racking pass"
 
-    half_height = ask_about(6, "10", "7.2")
+    half_height = ask(equal_tiers(6, "10", "7.2"))
     expect per_tier(half_height, "racking_kn")[0] == "111.194"
     expect usage_in(half_height) == "74 racking pass"
 
     _ = file("gannet", gannet())
-    expect ask_about(6, "10", "7.2", in_gannet).status() == 200
+    expect ask(equal_tiers(6, "10", "7.2", place("gannet", 1))).status() == 200
   })
 }
 
@@ -917,8 +838,8 @@ fn expect_refusal_of_url(reply: Reply) {
 test "a query with anything after a ? in its URL is refused, and files nothing" {
   scenarios.run(main, () => {
     _ = file("gannet", gannet())
-    plain = query("[24,24,24]", "-10")
-    named = query("[24,24,24]", "-10", gm: "1.5{in_gannet}")
+    plain = heavy_stack()
+    named = heavy_stack(place("gannet", 1))
     for after_mark in ["vessel=gannet&bay=1", "x", "?", "&", "="] {
       expect_refusal_of_url(ask_with_url(after_mark, plain))
     }
@@ -962,7 +883,7 @@ test "whatever follows the ? in a query's URL, it's refused, even if its answer 
 
 test "a query's figures may have exponents in quotes, with the same ranges and places" {
   scenarios.run(main, () => {
-    own = ask_at("")
+    own = ask(heavy_stack())
     expect ask(query(`["2.4e1",24,"240E-1"]`, `"1E+1"`, `"78e-1"`, `"1.5E0"`)).body == own.body
     for row in ["1e3", "1e-4", "1e", "e1", " 1e1", "1e1 ", "+1e1", "01e1", "1e1,2", ""] {
       expect_refusal(ask(query(row: json.quote(row))), "row_offset_m")
@@ -985,7 +906,7 @@ test "a vessel's figures may have exponents in quotes, but its whole numbers can
     for whole in [`"0"`, `"1"`, `"1e0"`] {
       expect_refusal(file("gannet", feeder(whole)), "replaces")
       expect_refusal(file("gannet", feeder("1", bays: [bay(whole)])), "bays[0].bay")
-      expect_refusal(ask_at(",\"vessel\":\"gannet\",\"bay\":{whole}"), "bay")
+      expect_refusal(ask(heavy_stack([("vessel", `"gannet"`), ("bay", whole)])), "bay")
     }
   })
 }
@@ -993,19 +914,19 @@ test "a vessel's figures may have exponents in quotes, but its whole numbers can
 test "the rest of a body is judged in the same way, whether or not a figure is quoted" {
   scenarios.run(main, () => {
     _ = file("gannet", gannet())
-    places = [
-      `,"vessel":"gannet","bay":1.0`,
-      `,"vessel":"gannet","bay":"1"`,
-      `,"vessel":null`,
-      `,"wind_m":"4e1"`,
+    rests: List<Fields> = [
+      [("vessel", `"gannet"`), ("bay", "1.0")],
+      [("vessel", `"gannet"`), ("bay", `"1"`)],
+      [("vessel", "null")],
+      [("wind_m", `"4e1"`)],
     ]
 
-    for place in places {
-      expect ask_at(place, row: `"1e1"`).body == ask_at(place, row: "1e1").body
+    for rest in rests {
+      expect ask(heavy_stack(rest, row: `"1e1"`)).body == ask(heavy_stack(rest, row: "1e1")).body
     }
 
-    expect ask_at(`,"row_offset_m":"1e1"`, row: `"1e1"`).status() == 400
-    expect ask_at("", row: "{"[".repeat(20_000)}{"]".repeat(20_000)}").status() == 400
+    expect ask(heavy_stack([("row_offset_m", `"1e1"`)], row: `"1e1"`)).status() == 400
+    expect ask(heavy_stack(row: "{"[".repeat(20_000)}{"]".repeat(20_000)}")).status() == 400
   })
 }
 
@@ -1058,7 +979,7 @@ test "however a query's figures are written, bare or in quotes, it gets the same
   spelling: Spelling,
 ) {
   scenarios.run(main, () => {
-    body = json.encode(raised_if_refused(sent))
+    body = query_about(raised_if_refused(sent))
     plain = ask(body)
     expect plain.status() == 200
     for is_quoted in [false, true] {
@@ -1084,7 +1005,7 @@ test "however a vessel's figures are written, bare or in quotes, it gets the sam
 test "the stacks in README.md's warning of what a pass leaves out are graded as it says" {
   scenarios.run(main, () => {
     _ = file("auk", feeder(roll: "35", radius: "7.5", bays: [bay("1", deck: "2")]))
-    low_outer = ask(query("[26,19]", "12", "5.2", `7,"vessel":"auk","bay":1`))
+    low_outer = ask(query("[26,19]", "12", "5.2", "7", place("auk", 1)))
     expect low_outer.json_at("assessment.tiers.0.racking_kn") == "147.824"
     expect usage_in(low_outer) == "99 racking narrow_pass"
     expect low_outer.int_at("model_version") == 1

@@ -1,12 +1,7 @@
-fn key_text_of(weights: Str, row: Str, gm: Str) -> Text {
-  fields = [
-    "\"tier_weights_t\":{weights}",
-    "\"row_offset_m\":{row}",
-    "\"stack_height_m\":5.2",
-    "\"metacentric_height_m\":{gm}",
-  ]
+import ./bodies
 
-  json.decode<Query>("\{{fields.join(",")}}").key_text()
+fn key_text_of(weights: Str, row: Str, gm: Str) -> Text {
+  json.decode<Query>(bodies.query(weights, row, "5.2", gm)).key_text()
 }
 
 // If this text changes, the answers that are already filed won't be found again.
