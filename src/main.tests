@@ -209,23 +209,16 @@ fn expect_answer_to(body: Str, reply: Reply, particulars: Particulars? = none) {
   expect reply.json_at("usage") == json.encode(usage_of(lashing.assess(key).tiers, limits))
 }
 
-// If `sent` is too short, this checks that it's refused, and returns it at the least height that's
-// allowed.
-fn raised_if_refused(sent: Query, more: Fields = []) -> Query {
-  plain = Query { ..sent, particulars: none }
-  least = Metres.units(1_200 * sent.tier_weights_t.size)
-  if sent.stack_height_m >= least { return plain }
+fn least_height(stack: Query) -> Metres { Metres.units(1_200 * stack.tier_weights_t.size) }
 
-  for stack_height_m in [sent.stack_height_m, least - 0.001] {
-    expect_refusal(ask(query_about(Query { ..plain, stack_height_m }, more)), "stack_height_m")
-  }
-
-  Query { ..plain, stack_height_m: least }
+// A generated stack is often too short to be answered, so this raises it to the least height.
+fn made_tall_enough(stack: Query) -> Query {
+  Query { ..stack, stack_height_m: max(stack.stack_height_m, least_height(stack)) }
 }
 
 test "any query gets its own key and that key's assessment" (sent: Query) {
   scenarios.run(main, () => {
-    body = query_about(raised_if_refused(sent))
+    body = query_about(made_tall_enough(sent))
     expect_answer_to(body, ask(body))
   })
 }
@@ -581,7 +574,7 @@ test "any stack in any bay gets its own key and that key's assessment, if its ro
 ) {
   scenarios.run(main, () => {
     expect file("skua", vessel_with(particulars, breadth: 100)).status() == 200
-    body = query_about(raised_if_refused(sent, place("skua", 2)), place("skua", 2))
+    body = query_about(made_tall_enough(sent), place("skua", 2))
     reply = ask(body)
     if -50 <= sent.row_offset_m <= 50 {
       expect_answer_to(body, reply, particulars)
@@ -810,6 +803,21 @@ test "a stack that's under 1.2 m tall for each tier is refused, and files nothin
   })
 }
 
+test "any stack that's too short is refused, with or without a vessel" (
+  sent: Query,
+  particulars: Particulars,
+) {
+  scenarios.run(main, () => {
+    expect file("skua", vessel_with(particulars, breadth: 100)).status() == 200
+    just_under = least_height(sent) - 0.001
+    for stack_height_m in [min(sent.stack_height_m, just_under), just_under] {
+      for more in [[], place("skua", 2)] {
+        expect_refusal(ask(query_about(Query { ..sent, stack_height_m }, more)), "stack_height_m")
+      }
+    }
+  })
+}
+
 test "a stack that's at least 1.2 m tall for each tier is answered" {
   scenarios.run(main, () => {
     expect usage_in(ask(equal_tiers(6, "10", "15.6"))) == "121 corner_pull fail"
@@ -979,7 +987,7 @@ test "however a query's figures are written, bare or in quotes, it gets the same
   spelling: Spelling,
 ) {
   scenarios.run(main, () => {
-    body = query_about(raised_if_refused(sent))
+    body = query_about(made_tall_enough(sent))
     plain = ask(body)
     expect plain.status() == 200
     for is_quoted in [false, true] {
