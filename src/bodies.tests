@@ -1,7 +1,7 @@
 // Builds the bodies that tests send. Each value is given as JSON text, so that a test can choose
 // how a number is written, or send something that isn't one.
 import json
-import ./stack { Particulars, Query }
+import ./stack { Metres, Particulars, Query }
 
 // Each field's name, and its value as JSON.
 pub type Fields = List<(Text, Text)>
@@ -51,6 +51,13 @@ pub fn query_about(stack: Query, more: Fields = []) -> Text {
     json.encode(stack.metacentric_height_m),
     more,
   )
+}
+
+pub fn least_height(stack: Query) -> Metres { Metres.units(1_200 * stack.tier_weights_t.size) }
+
+// A generated stack is often too short to be answered, so this raises it to the least height.
+pub fn made_tall_enough(stack: Query) -> Query {
+  Query { ..stack, stack_height_m: max(stack.stack_height_m, least_height(stack)) }
 }
 
 pub fn bay(number: Str = "2", deck: Str = "7.5", racking: Str = "150", pull: Str = "250") -> Text {

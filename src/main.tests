@@ -7,16 +7,15 @@ import server/scenarios {
 }
 import ./bodies {
   Fields, bay, equal_tiers, feeder, feeder_bays, gannet, heavy_stack, place, query, query_about,
-  vessel_with,
+  vessel_with, least_height, made_tall_enough,
 }
-import ./lashing
+import ./scenes/planner {
+  ask, ask_in, expect_answer_to, expect_refusal, fetch, file, on_file, passes, per_tier, usage_in,
+}
 import ./stack { Degrees, Kilonewtons, Metres, Particulars, Query, assumed }
-import ./usage { usage_of }
 import ./vessel { Filing }
 
 with scenarios
-
-fn ask(body: Str) -> Reply { anonymous().post("/answers", body) }
 
 fn id_for(body: Str) -> Text { ask(body).text_at("id") }
 
@@ -136,9 +135,7 @@ test "a field that's missing, unknown or sent twice is refused" {
 test "an answer can be fetched by its id" {
   scenarios.run(main, () => {
     replies = [ask(query()), ask(query(gm: "3"))]
-    for reply in replies {
-      expect anonymous().get("/answers/{reply.text_at("id")}").body == reply.body
-    }
+    for reply in replies { expect fetch(reply).body == reply.body }
 
     expect anonymous().get("/answers/unknown").status() == 404
     expect anonymous().get("/answers/{"0".repeat(4_000)}").status() == 404
@@ -151,7 +148,7 @@ test "an answer outlasts a power failure" {
     first = ask(query())
     power_loss()
     start([])
-    expect anonymous().get("/answers/{first.text_at("id")}").body == first.body
+    expect fetch(first).body == first.body
     expect id_for(query(row: "-5")) == first.text_at("id")
   })
 }
@@ -185,7 +182,7 @@ test "a server that restarts on a full disk still gives its filed answers" {
     kill()
     start([])
     expect ask(query(row: "-5")).body == first.body
-    expect anonymous().get("/answers/{first.text_at("id")}").body == first.body
+    expect fetch(first).body == first.body
     expect ask(query(gm: "3")).status() == 507
   })
 }
@@ -197,23 +194,6 @@ test "whatever fails, an answer that was given is given again" {
     expect again.status() == 200
     if first.end is :status(200) { expect again.body == first.body }
   })
-}
-
-// Checks a reply against the query that was sent, without the store, the cache or `canonical`.
-fn expect_answer_to(body: Str, reply: Reply, particulars: Particulars? = none) {
-  sent = json.decode<Query>(body)
-  key = Query { ..sent, particulars, row_offset_m: max(sent.row_offset_m, -sent.row_offset_m) }
-  expect reply.json_at("key") == json.encode(key)
-  expect reply.json_at("assessment") == json.encode(lashing.assess(key))
-  limits = (particulars else assumed).limits()
-  expect reply.json_at("usage") == json.encode(usage_of(lashing.assess(key).tiers, limits))
-}
-
-fn least_height(stack: Query) -> Metres { Metres.units(1_200 * stack.tier_weights_t.size) }
-
-// A generated stack is often too short to be answered, so this raises it to the least height.
-fn made_tall_enough(stack: Query) -> Query {
-  Query { ..stack, stack_height_m: max(stack.stack_height_m, least_height(stack)) }
 }
 
 test "any query gets its own key and that key's assessment" (sent: Query) {
@@ -281,9 +261,7 @@ test "the server agrees with a plain list of the answers that it has given" (eve
         }
       }
 
-      for _, reply in given {
-        expect anonymous().get("/answers/{reply.text_at("id")}").body == reply.body
-      }
+      for _, reply in given { expect fetch(reply).body == reply.body }
     }
   })
 }
@@ -312,14 +290,6 @@ test "whatever fails while planners ask together, each answer given is right, an
 }
 
 fn numbered_bays(count: Size) -> List<Text> { List.filled_by(count, at => bay("{at + 1}")) }
-
-fn file(name: Str, body: Str) -> Reply { anonymous().put("/vessels/{name}", body) }
-
-fn on_file(name: Str) -> Reply { anonymous().get("/vessels/{name}") }
-
-fn expect_refusal(reply: Reply, field: Str) {
-  expect reply.status() == 400 and reply.text_at("field") == field
-}
 
 test "a vessel is filed as revision 1, with its bays in rising order" {
   scenarios.run(main, () => {
@@ -456,16 +426,6 @@ test "while the disk is full, a vessel can be read or sent again, but not change
   })
 }
 
-fn ask_in(name: Str, number: Int, row: Str = "-10") -> Reply {
-  ask(heavy_stack(place(name, number), row))
-}
-
-fn per_tier(reply: Reply, field: Str) -> List<Text> {
-  List.filled_by(3, at => reply.json_at("assessment.tiers.{at}.{field}"))
-}
-
-fn passes(reply: Reply) -> Bool { reply.json_at("assessment.limit_exceeded") == "false" }
-
 test "a stack is answered by its own vessel's roll, and its own bay's deck and limits" {
   scenarios.run(main, () => {
     _ = file("skua", feeder())
@@ -551,7 +511,7 @@ test "a revision changes later answers, keeps earlier ones, and can bring them b
     gentler = ask_in("skua", 2)
     expect gentler.text_at("id") != first.text_at("id")
     expect per_tier(gentler, "racking_kn")[0] == "119.979" and passes(gentler)
-    expect anonymous().get("/answers/{first.text_at("id")}").body == first.body
+    expect fetch(first).body == first.body
     expect ask_in("tern", 30).body == first.body
 
     kill()
@@ -656,9 +616,7 @@ test "the server agrees with a plain history of each vessel" (events: FleetEvent
         }
       }
 
-      for _, reply in given {
-        expect anonymous().get("/answers/{reply.text_at("id")}").body == reply.body
-      }
+      for _, reply in given { expect fetch(reply).body == reply.body }
     }
   })
 }
@@ -682,7 +640,7 @@ test "a query that races a revision is wholly old or wholly new, and a later one
     for reply in racing {
       is_old = reply.json_at("key.particulars.roll_degrees") == "28.000"
       expect_answer_by(if is_old { :usual } else { :refitted }, reply)
-      expect anonymous().get("/answers/{reply.text_at("id")}").body == reply.body
+      expect fetch(reply).body == reply.body
     }
   })
 }
@@ -702,7 +660,7 @@ test "whatever fails, no query is answered by a revision before one that was ack
       expect_answer_by(:refitted, ask_in("skua", 2))
     }
 
-    expect anonymous().get("/answers/{first.text_at("id")}").body == first.body
+    expect fetch(first).body == first.body
   })
 }
 
@@ -721,16 +679,12 @@ fn fulmar(replaces: Str = "0", first_racking: Str = "150") -> Text {
   feeder(replaces, bays: bays)
 }
 
-fn usage_in(reply: Reply) -> Text {
-  "{reply.int_at("usage.percent")} {reply.text_at("usage.force")} {reply.text_at("usage.grade")}"
-}
-
 test "an answer shows how near its stack is to the assumed limits" {
   scenarios.run(main, () => {
     reply = ask(heavy_stack())
     expect reply.json_at("usage") == `{"percent":81,"force":"racking","grade":"pass"}`
     expect reply.int_at("model_version") == 1
-    expect anonymous().get("/answers/{reply.text_at("id")}").body == reply.body
+    expect fetch(reply).body == reply.body
   })
 }
 
@@ -758,7 +712,7 @@ test "a stack that's just over a limit is graded as failing, though it rounds to
     for (number, usage) in [(1, "100 racking fail"), (2, "100 corner_pull fail")] {
       reply = ask_in("skua", number)
       expect usage_in(reply) == usage and not passes(reply)
-      expect anonymous().get("/answers/{reply.text_at("id")}").body == reply.body
+      expect fetch(reply).body == reply.body
     }
   })
 }
@@ -773,11 +727,11 @@ test "a shared answer has one usage, which a revision never alters" {
     expect file("fulmar", fulmar("1", first_racking: "200")).status() == 200
     braced = ask_in("fulmar", 1)
     expect braced.text_at("id") != first.text_at("id") and usage_in(braced) == "83 racking pass"
-    expect usage_in(anonymous().get("/answers/{first.text_at("id")}")) == "110 racking fail"
+    expect usage_in(fetch(first)) == "110 racking fail"
 
     kill()
     start([])
-    expect anonymous().get("/answers/{first.text_at("id")}").body == first.body
+    expect fetch(first).body == first.body
   })
 }
 
