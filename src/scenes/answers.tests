@@ -3,10 +3,10 @@ import tasks
 import server/scenarios {
   Reply, anonymous, becomes_true, kill, power_loss, set_disk_fault, start, wait,
 }
-import ../bodies { made_tall_enough, query, query_about }
+import ../bodies { heavy_stack, made_tall_enough, query, query_about }
 import ../main { with_server }
 import ../stack { Query }
-import ./planner { ask, expect_answer_to, fetch }
+import ./planner { ask, expect_answer_to, fetch, usage_in }
 
 with scenarios
 
@@ -30,6 +30,17 @@ test "an answer says whether any limit is exceeded" {
   })
 }
 
+test "a tier is lifting if its reported uplift is one newton over the weight above it" {
+  with_server(() => {
+    reply = ask(query("[27.19,18]", "5", "5.2", "2.68"))
+    expect usage_in(reply) == "45 racking pass"
+    expect reply.json_at("assessment.tiers.0.lifting") == "true"
+    expect reply.json_at("assessment.tiers.0.uplift_kn") == "443.314"
+    expect reply.json_at("assessment.tiers.0.weight_above_kn") == "443.313"
+    expect reply.json_at("assessment.tiers.0.corner_pull_kn") == "0.001"
+  })
+}
+
 test "mirrored rows and equal tier weights share one answer" {
   with_server(() => {
     port_side = ask(query(row: "-5"))
@@ -37,6 +48,26 @@ test "mirrored rows and equal tier weights share one answer" {
     expect ask(query(row: "5")).body == port_side.body
     expect ask(query(weights: "[24.0,2e1,12.000]")).body == port_side.body
     expect ask(query(weights: `["24",20,12]`, gm: `"1.5"`)).body == port_side.body
+  })
+}
+
+test "the centreline is one row, whatever the sign of its zero" {
+  with_server(() => {
+    centre = ask(heavy_stack(row: "0"))
+    for row in ["-0.0", `"-0e0"`] { expect ask(heavy_stack(row: row)).body == centre.body }
+    expect centre.json_at("key.row_offset_m") == "0.000"
+    expect centre.json_at("assessment.tiers.0.racking_kn") == "121.684"
+    expect centre.json_at("assessment.tiers.0.uplift_kn") == "1063.474"
+    expect centre.json_at("assessment.tiers.0.corner_pull_kn") == "89.289"
+  })
+}
+
+test "two metacentric heights may give the same figures, and still don't share an answer" {
+  with_server(() => {
+    usual = ask(heavy_stack())
+    hairline = ask(query("[24,24,24]", "-10", gm: "1.50000000000000001"))
+    for part in ["assessment", "usage"] { expect hairline.json_at(part) == usual.json_at(part) }
+    expect hairline.text_at("id") != usual.text_at("id")
   })
 }
 
@@ -73,6 +104,14 @@ test "an answer can be fetched by its id" {
     expect anonymous().get("/answers/unknown").status() == 404
     expect anonymous().get("/answers/{"0".repeat(4_000)}").status() == 404
     expect anonymous().get("/answers/{"0".repeat(9_000)}").status() == 414
+  })
+}
+
+test "an answer can't be deleted" {
+  with_server(() => {
+    first = ask(heavy_stack())
+    expect anonymous().delete("/answers/{first.text_at("id")}").status() == 405
+    expect fetch(first).body == first.body
   })
 }
 

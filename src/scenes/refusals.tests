@@ -70,6 +70,25 @@ test "a field that's missing, unknown or sent twice is refused" {
   })
 }
 
+test "a body may have 64 KiB, and no more" {
+  with_server(() => {
+    largest = ask(heavy_stack().pad_end(65_536))
+    expect usage_in(largest) == "81 racking pass" and largest.body == ask(heavy_stack()).body
+    expect ask(heavy_stack().pad_end(65_537)).status() == 413
+  })
+}
+
+test "a query's height is judged first, and then its vessel, its bay and its row" {
+  with_server(() => {
+    _ = file("gannet", gannet())
+    too_short = query("[24,24,24]", "13", "3.599", more: place("nowhere", 7))
+    expect_refusal(ask(too_short), "stack_height_m")
+    expect_refusal(ask_in("nowhere", 7, row: "13"), "vessel")
+    expect_refusal(ask_in("gannet", 7, row: "13"), "bay")
+    expect_refusal(ask_in("gannet", 1, row: "13"), "row_offset_m")
+  })
+}
+
 test "a query that has no place on a vessel is refused by name, and files nothing" {
   with_server(() => {
     _ = file("skua", feeder())

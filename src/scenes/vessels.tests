@@ -1,7 +1,7 @@
 // Filing, revising and fetching a vessel.
 import tasks
-import server/scenarios { power_loss, set_disk_fault, start }
-import ../bodies { bay, feeder, feeder_bays }
+import server/scenarios { anonymous, power_loss, set_disk_fault, start }
+import ../bodies { bay, feeder, feeder_bays, gannet }
 import ../main { with_server }
 import ./planner { expect_refusal, file, on_file }
 
@@ -38,6 +38,15 @@ test "a filing that equals what's on file changes nothing, whatever it says it r
     }
 
     expect on_file("skua").body == first.body
+  })
+}
+
+test "a negative `replaces` is refused, even if the figures are those on file" {
+  with_server(() => {
+    first = file("gannet", gannet())
+    expect_refusal(file("gannet", feeder("-1", bays: [bay("1")])), "replaces")
+    again = file("gannet", feeder("7", bays: [bay("1")]))
+    expect again.status() == 200 and again.int_at("revision") == 1 and again.body == first.body
   })
 }
 
@@ -85,6 +94,15 @@ test "a vessel's figure that's out of range, too fine or missing is refused by n
   })
 }
 
+test "a fault in a bay is named by its place in the list that was sent, and changes nothing" {
+  with_server(() => {
+    first = file("gannet", gannet())
+    change = feeder("1", bays: [bay("9"), bay("1", deck: `"5.1e1"`)])
+    expect_refusal(file("gannet", change), "bays[1].deck_height_m")
+    expect on_file("gannet").body == first.body
+  })
+}
+
 test "a vessel may have every figure at either end of its range" {
   with_server(() => {
     least = feeder("0", "5", "4", "5", [bay("1", "0", "1", "1")])
@@ -101,6 +119,14 @@ test "a name has only lower-case letters, digits and hyphens, and at most 40" {
       expect_refusal(file(name, feeder()), "name")
       expect on_file(name).status() == 404
     }
+  })
+}
+
+test "a vessel can't be deleted" {
+  with_server(() => {
+    first = file("gannet", gannet())
+    expect anonymous().delete("/vessels/gannet").status() == 405
+    expect on_file("gannet").body == first.body
   })
 }
 
