@@ -31,11 +31,18 @@ def refusal(path, body):
     raise AssertionError(reply)
 
 
-def unpack_data(files):
-    for name, packed in files.items():
-        path = pathlib.Path("data", name)
+def unpack_old_build(name):
+    """Makes data/ as an earlier build left it after one query, and returns that build's reply.
+
+    Each file in old_builds/ has the reply, and the data folder's files, packed by zlib and base64.
+    It leaves out those that only reserve room.
+    """
+    build = json.loads((pathlib.Path(__file__).parent / "old_builds" / f"{name}.json").read_text())
+    for file_name, packed in build["files"].items():
+        path = pathlib.Path("data", file_name)
         path.parent.mkdir(parents=True, exist_ok=True)
         path.write_bytes(zlib.decompress(base64.b64decode(packed)))
+    return build["reply"].encode()
 
 
 def wait_until_ready():
