@@ -6,17 +6,11 @@ import pathlib
 import re
 import subprocess
 
+from bodies import HEAVY_STACK, bay, feeder, in_bay
 from serving import call, server
 
 README = (pathlib.Path(__file__).parent.parent / "README.md").read_text()
-QUERY = {
-    "tier_weights_t": [24, 24, 24],
-    "row_offset_m": -10,
-    "stack_height_m": 7.8,
-    "metacentric_height_m": 1.5,
-    "vessel": "gannet",
-    "bay": 1,
-}
+QUERY = in_bay(HEAVY_STACK, "gannet", 1)
 
 
 def follow(heading, backup="monday"):
@@ -35,20 +29,7 @@ def stop_cleanly(process):
 
 
 def file(replaces, racking_limit):
-    bay = {
-        "bay": 1,
-        "deck_height_m": 7.5,
-        "racking_limit_kn": racking_limit,
-        "corner_pull_limit_kn": 250,
-    }
-    vessel = {
-        "replaces": replaces,
-        "roll_degrees": 28,
-        "roll_radius_m": 9.75,
-        "breadth_m": 25,
-        "bays": [bay],
-    }
-    return call("/vessels/gannet", vessel, "PUT")
+    return call("/vessels/gannet", feeder([bay(1, racking=racking_limit)], replaces), "PUT")
 
 
 def usage(reply):

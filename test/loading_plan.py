@@ -3,17 +3,12 @@
 import json
 from concurrent.futures import ThreadPoolExecutor
 
+from bodies import query
 from serving import call, server
 
 
 def ask(weights, row, height, gm):
-    query = {
-        "tier_weights_t": weights,
-        "row_offset_m": row,
-        "stack_height_m": height,
-        "metacentric_height_m": gm,
-    }
-    return json.loads(call("/answers", query))
+    return json.loads(call("/answers", query(weights, row, height, gm)))
 
 
 # 48 bays of 24 rows are loaded in four patterns, and tried at two adjacent doubles for the height.

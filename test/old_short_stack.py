@@ -1,14 +1,9 @@
 #!/usr/bin/env python3
 """Starts the built server on data in which an earlier build answered a stack that can't exist."""
+from bodies import query
 from serving import call, refusal, server, unpack_old_build
 
-STACK = {
-    "tier_weights_t": [10] * 6,
-    "row_offset_m": -10,
-    "stack_height_m": 2.6,
-    "metacentric_height_m": 1.5,
-}
-
+STACK = query([10] * 6, -10, 2.6, 1.5)
 REPLY = unpack_old_build("before_least_height")  # to STACK
 
 # The second start reads the old answer from among rows that this build wrote.
