@@ -11,8 +11,8 @@ import server/verbs { Verbs }
 import ./figures { Figures }
 import ./lashing { Assessment }
 import ./model { model_version }
-import ./question { Question }
-import ./stack { ForceLimit, Key, Limits }
+import ./query { Query }
+import ./stack { ForceLimit, CanonicalKey, Limits }
 import ./state { database, Answer, State }
 import ./usage { Usage, is_usage_of, usage_of }
 
@@ -23,7 +23,7 @@ pub data Assessor {}
 pub Assessor is cached.Source {
   name = "assessments"
   ttl = 1m
-  fn answer(self, key: Key) -> Assessment { lashing.assess(key) }
+  fn answer(self, key: CanonicalKey) -> Assessment { lashing.assess(key) }
 }
 
 pub type Assessments = cached.Cache<Assessor>
@@ -63,9 +63,9 @@ pub fn add_routes(edit router: http.Router<()>) {
 }
 
 // A query that's sent twice finds its own answer on file, so this needs no idempotency key.
-fn ask(_: Anyone<NoLimit>, request: Request, body: Later<Figures<Question>>) -> ShownAnswer {
+fn ask(_: Anyone<NoLimit>, request: Request, body: Later<Figures<Query>>) -> ShownAnswer {
   claim if succeeds {
-    any Later<Figures<Question>>.read(_) returned sent {
+    any Later<Figures<Query>>.read(_) returned sent {
       any find_or_file(_, asked) returned found {
         asked == sent.value and result == with_usage(found)
       }
@@ -101,25 +101,23 @@ spec fn goes_on_after_a_mark(url: Str) -> Bool {
   any at in 0..url.size - 1 { url[at] == '?' }
 }
 
-fn find_or_file(request: Request, question: Question) -> Answer {
+fn find_or_file(request: Request, query: Query) -> Answer {
   // A query gets an answer for its own key, whether that's new or was on file.
   claim if succeeds {
     result.model_version == model_version
-      and any State.key_for(_, asked) returned key { asked == question and result.key == key }
+      and any State.key_for(_, asked) returned key { asked == query and result.key == key }
   }
 
   // That key is for the stack that was sent, and has particulars just if a vessel was named.
-  claim if succeeds { result.key == question.key_with(result.key.particulars) }
-  claim if succeeds {
-    (result.key.particulars is none) == (question.vessel is none)
-  }
+  claim if succeeds { result.key == query.key_with(result.key.particulars) }
+  claim if succeeds { (result.key.particulars is none) == (query.vessel is none) }
 
   // Only a stack that can exist gets one, whatever is on file, and any other files nothing.
   claim if succeeds {
     result.key.stack_height_m.units >= 1_200 * result.key.tier_weights_t.size
   }
 
-  claim if not question.could_exist() { saved_state.Database<State>.change<Answer> never called }
+  claim if not query.could_exist() { saved_state.Database<State>.change<Answer> never called }
 
   // It has the forces and verdicts that this build works out for that key, whatever is on file.
   claim if succeeds { result.assessment == lashing.assess(result.key) }
@@ -134,11 +132,11 @@ fn find_or_file(request: Request, question: Question) -> Answer {
   // The vessel is read just once, and the key holds all that the answer takes from it. So a
   // revision that lands after this can't leave the answer part old and part new.
   (key, on_file) = database.read(request, state => {
-    present_key = state.key_for(question)
+    present_key = state.key_for(query)
     (present_key, state.answer_for(present_key))
   })
 
-  prove key == question.key_with(key.particulars)
+  prove key == query.key_with(key.particulars)
   if on_file is some(filed) { return filed }
 
   assessment = settings.Given<Assessments>.get().ask(key)

@@ -1,7 +1,7 @@
 // Builds the bodies that tests send. Each value is given as JSON text, so that a test can choose
 // how a number is written, or send something that isn't one.
 import json
-import ./stack { Metres, Particulars, Query }
+import ./stack { Metres, Particulars, Key }
 
 // Each field's name, and its value as JSON.
 pub type Fields = List<(Text, Text)>
@@ -43,7 +43,7 @@ pub fn equal_tiers(count: Size, weight: Str, height: Str, more: Fields = []) -> 
 }
 
 // A query about a generated stack. It leaves out the particulars, which a planner can't send.
-pub fn query_about(stack: Query, more: Fields = []) -> Text {
+pub fn query_about(stack: Key, more: Fields = []) -> Text {
   query(
     json.encode(stack.tier_weights_t),
     json.encode(stack.row_offset_m),
@@ -53,11 +53,11 @@ pub fn query_about(stack: Query, more: Fields = []) -> Text {
   )
 }
 
-pub fn least_height(stack: Query) -> Metres { Metres.units(1_200 * stack.tier_weights_t.size) }
+pub fn least_height(stack: Key) -> Metres { Metres.units(1_200 * stack.tier_weights_t.size) }
 
 // A generated stack is often too short to be answered, so this raises it to the least height.
-pub fn made_tall_enough(stack: Query) -> Query {
-  Query { ..stack, stack_height_m: max(stack.stack_height_m, least_height(stack)) }
+pub fn made_tall_enough(stack: Key) -> Key {
+  Key { ..stack, stack_height_m: max(stack.stack_height_m, least_height(stack)) }
 }
 
 pub fn bay(number: Str = "2", deck: Str = "7.5", racking: Str = "150", pull: Str = "250") -> Text {

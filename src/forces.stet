@@ -4,7 +4,8 @@
 // The vessel rolls both ways, and the worse way for a stack is the one that raises its row. So only
 // the row's distance from the centreline matters, and that's all that a key has.
 import ./stack {
-  Key, Kilonewtons, MetacentricHeight, Particulars, Query, RollAngle, Tonnes, is_same_or_mirrored,
+  CanonicalKey, Kilonewtons, MetacentricHeight, Particulars, Key, RollAngle, Tonnes,
+  is_same_or_mirrored,
 }
 
 type Acceleration = Decimal(2)  // m/s²
@@ -33,7 +34,7 @@ type Roll {
   claim 0.0 <= @swing <= 43.5
   claim 0.0 <= @deck_height_m <= 50.001 and 0.0 <= @row_offset_m <= 100.001
 
-fn design_roll(key: Key) -> Roll {
+fn design_roll(key: CanonicalKey) -> Roll {
   claim never panics
   claim terminates
 
@@ -119,7 +120,7 @@ fn as_float(height: MetacentricHeight) -> F64 {
 
 // Returns the forces at each tier, from the bottom up. The tiers are taken to be equally tall, with
 // each one's weight at its centre.
-pub fn tier_forces(key: Key) -> List<TierForces> {
+pub fn tier_forces(key: CanonicalKey) -> List<TierForces> {
   claim never panics
   claim terminates
   claim result.size == key.tier_weights_t.size
@@ -223,7 +224,7 @@ fn to_nearest_newton(kilonewtons: F64) -> Kilonewtons {
 
 spec fn newtons_in_hundredths(weights: [Tonnes]) -> Int { weights.sum().units * 981 }
 
-pub proof fn mirrored_rows_have_identical_forces(a: Query, b: Query) {
+pub proof fn mirrored_rows_have_identical_forces(a: Key, b: Key) {
   require is_same_or_mirrored(a, b)
 
   claim tier_forces(a.canonical()) == tier_forces(b.canonical())

@@ -4,7 +4,7 @@
 import json { Json }
 import server/store
 import ./forces { TierForces, tier_forces }
-import ./stack { Key, Kilonewtons, Particulars }
+import ./stack { CanonicalKey, Kilonewtons, Particulars }
 
 pub type Tier {
   pub readonly racking_kn: Kilonewtons,
@@ -49,7 +49,7 @@ pub fn judge(forces: TierForces, particulars: Particulars) -> Tier {
   }
 }
 
-pub fn assess(key: Key) -> Assessment {
+pub fn assess(key: CanonicalKey) -> Assessment {
   // The limits are the key's own, or the usual ones if it has no particulars.
   spec racking_limit = key.particulars?.racking_limit_kn else 150
   spec pull_limit = key.particulars?.corner_pull_limit_kn else 250

@@ -1,12 +1,12 @@
-import ./stack { Query, StackHeight, TierWeights, assumed }
+import ./stack { Key, StackHeight, TierWeights, assumed }
 
 fn tier_with(racking_kn: Kilonewtons = 0, uplift_kn: Kilonewtons = 0) -> Tier {
   judge(TierForces { racking_kn, uplift_kn, weight_above_kn: 200 }, assumed)
 }
 
 fn assess_stack(tier_weights_t: TierWeights, stack_height_m: StackHeight) -> Assessment {
-  query = Query { tier_weights_t, row_offset_m: 5, stack_height_m, metacentric_height_m: 1.5 }
-  assess(query.canonical())
+  key = Key { tier_weights_t, row_offset_m: 5, stack_height_m, metacentric_height_m: 1.5 }
+  assess(key.canonical())
 }
 
 test "a tier whose uplift only equals the weight above it isn't lifting" {
@@ -43,7 +43,7 @@ test "a tall stack with a heavy box on top fails by its twistlocks alone" {
 }
 
 fn assess_with(particulars: Particulars?) -> Assessment {
-  query = Query {
+  key = Key {
     tier_weights_t: [24, 24, 24],
     row_offset_m: -10,
     stack_height_m: 7.8,
@@ -51,7 +51,7 @@ fn assess_with(particulars: Particulars?) -> Assessment {
     particulars,
   }
 
-  assess(query.canonical())
+  assess(key.canonical())
 }
 
 const feeder = Particulars { ..assumed, roll_degrees: 28, roll_radius_m: 9.75, deck_height_m: 7.5 }

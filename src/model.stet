@@ -11,7 +11,8 @@ import sha256
 import ./forces { TierForces }
 import ./lashing { Tier, assess, judge }
 import ./stack {
-  Degrees, Key, Kilonewtons, Limits, MetacentricHeight, Metres, Particulars, Query, Tonnes, assumed,
+  Degrees, CanonicalKey, Kilonewtons, Limits, MetacentricHeight, Metres, Particulars, Key, Tonnes,
+  assumed,
 }
 
 // Each version's fingerprint, from version 1 on. Add a new one at the end, and never edit or remove
@@ -25,7 +26,7 @@ const assumed_limits: List<Limits> = [Limits { racking_kn: 150, corner_pull_kn: 
 pub const model_version: Int = version_of(fingerprint())
 
 // The limits that `version` judged `key` by. It's none if they're ones that a later build assumed.
-pub fn limits_for(key: Key, version: Int) -> Limits? {
+pub fn limits_for(key: CanonicalKey, version: Int) -> Limits? {
   if key.particulars is some(own) { return own.limits() }
   if 1 <= version <= assumed_limits.size { assumed_limits[version - 1] } else { none }
 }
@@ -43,7 +44,7 @@ fn fingerprint() -> Text {
   "{digest(sample_keys(), [assumed])}-{digest(on_vessels, bays)}"
 }
 
-fn digest(keys: [Key], bays: [Particulars]) -> Text {
+fn digest(keys: [CanonicalKey], bays: [Particulars]) -> Text {
   var hash = sha256.Sha256.new()
   for key in keys { hash.add(json.encode(assess(key))) }
   for particulars in bays { hash.add(json.encode(tiers_at_the_limits(particulars))) }
@@ -52,8 +53,8 @@ fn digest(keys: [Key], bays: [Particulars]) -> Text {
 
 // If you change the model for stacks that these miss, add such a stack. Any change to the samples
 // makes a new version, so every stack is then answered afresh.
-fn sample_keys() -> List<Key> {
-  var rng = random.new(1), keys = List<Key>()
+fn sample_keys() -> List<CanonicalKey> {
+  var rng = random.new(1), keys = List<CanonicalKey>()
   for tiers in 1..=12 {
     for _ in 0..10 { keys.push(random_key(edit rng, tiers, shrink: 25)) }
   }
@@ -65,8 +66,8 @@ fn sample_keys() -> List<Key> {
 
 // Each number is drawn from its range, divided by `shrink`. At 25, that's like a real stack within
 // 4 m of the centreline.
-fn random_key(edit rng: random.Rng, tiers: Size, shrink: Int) -> Key {
-  Query {
+fn random_key(edit rng: random.Rng, tiers: Size, shrink: Int) -> CanonicalKey {
+  Key {
     tier_weights_t: List.filled_by(tiers, _ => Tonnes.units(rng.between(1, 1_000_000 / shrink))),
     row_offset_m: Metres.units(rng.between(0, 100_000 / shrink)),
     stack_height_m: Metres.units(rng.between(1, 1_000_000 / shrink)),
@@ -76,9 +77,9 @@ fn random_key(edit rng: random.Rng, tiers: Size, shrink: Int) -> Key {
   }
 }
 
-fn sample_keys_on_vessels() -> List<Key> {
+fn sample_keys_on_vessels() -> List<CanonicalKey> {
   var rng = random.new(2)
-  sample_keys().map(key => Query { ..key, particulars: random_particulars(edit rng) })
+  sample_keys().map(key => Key { ..key, particulars: random_particulars(edit rng) })
 }
 
 // Each figure is drawn from the whole of its range.

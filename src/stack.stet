@@ -1,4 +1,4 @@
-// A query about one stack, and the canonical key that its answer is filed under.
+// A stack's figures, and the key that its answer is filed under.
 //
 // Every number is an exact decimal. So 20, 20.0 and 2e1 are one weight, there's no negative zero,
 // and two metacentric heights that a float would round together stay apart.
@@ -48,7 +48,8 @@ pub const assumed = Particulars {
   corner_pull_limit_kn: 250,
 }
 
-pub data Query is Json {
+// All that an answer depends on. A planner sends a `Query`, and this is what that comes to.
+pub data Key is Json {
   tier_weights_t: TierWeights,  // from the bottom tier up
   row_offset_m: RowOffset,      // from the centreline, and negative to port
   stack_height_m: StackHeight,
@@ -56,26 +57,26 @@ pub data Query is Json {
   particulars: Particulars? = none,  // none if no vessel was named, and then left out of the JSON
 }
 
-pub fn Query.particulars_or_assumed(self) -> Particulars { @particulars else assumed }
+pub fn Key.particulars_or_assumed(self) -> Particulars { @particulars else assumed }
 
 // A half-height box is a little taller than this, so a stack that has less can't exist.
 const least_tier_height_m: Metres = 1.2
 
-pub fn Query.is_tall_enough(self) -> Bool {
+pub fn Key.is_tall_enough(self) -> Bool {
   @stack_height_m >= least_tier_height_m * @tier_weights_t.size
 }
 
-// A query in canonical form, which has its row on the starboard side.
-pub type Key = Query where it.row_offset_m >= 0
+// A row and its mirror share an answer, so the one on the starboard side stands for both.
+pub type CanonicalKey = Key where it.row_offset_m >= 0
 
-pub fn Query.canonical(self) -> Key { Query { ..self, row_offset_m: @row_offset_m.abs() } }
+pub fn Key.canonical(self) -> CanonicalKey { Key { ..self, row_offset_m: @row_offset_m.abs() } }
 
-// Returns the text that this query's answer is filed under. It's the whole key and not a hash, so
+// Returns the text that this key's answer is filed under. It's the whole key and not a hash, so
 // two different keys can't collide.
-pub fn Query.key_text(self) -> Text { json.encode(@canonical()) }
+pub fn Key.key_text(self) -> Text { json.encode(@canonical()) }
 
-// Whether two queries have the same stack and particulars, in one row or in mirrored rows.
-pub spec fn is_same_or_mirrored(a: Query, b: Query) -> Bool {
+// Whether two keys have the same stack and particulars, in one row or in mirrored rows.
+pub spec fn is_same_or_mirrored(a: Key, b: Key) -> Bool {
   a.tier_weights_t == b.tier_weights_t
     and a.stack_height_m == b.stack_height_m
     and a.metacentric_height_m == b.metacentric_height_m
@@ -83,30 +84,30 @@ pub spec fn is_same_or_mirrored(a: Query, b: Query) -> Bool {
     and (a.row_offset_m == b.row_offset_m or a.row_offset_m == -b.row_offset_m)
 }
 
-pub proof fn canonical_form_is_stable(query: Query) {
-  claim query.canonical().canonical() == query.canonical()
+pub proof fn canonical_form_is_stable(key: Key) {
+  claim key.canonical().canonical() == key.canonical()
 }
 
-pub proof fn only_the_same_stack_shares_a_key(a: Query, b: Query) {
+pub proof fn only_the_same_stack_shares_a_key(a: Key, b: Key) {
   claim (a.canonical() == b.canonical()) == is_same_or_mirrored(a, b)
   claim if is_same_or_mirrored(a, b) { a.key_text() == b.key_text() }
 
   // A key's text reads back as that key, which is why no other key can have the same text.
   claim if a.key_text() == b.key_text() {
-    json.try_decode<Query>(a.key_text()) == a.canonical() and is_same_or_mirrored(a, b)
+    json.try_decode<Key>(a.key_text()) == a.canonical() and is_same_or_mirrored(a, b)
   }
 }
 
-pub proof fn metacentric_heights_never_share_a_key(a: Query, b: Query) {
+pub proof fn metacentric_heights_never_share_a_key(a: Key, b: Key) {
   require a.metacentric_height_m != b.metacentric_height_m
 
   claim a.canonical() != b.canonical()
-  claim json.try_decode<Query>(a.key_text()) == a.canonical() and a.key_text() != b.key_text()
+  claim json.try_decode<Key>(a.key_text()) == a.canonical() and a.key_text() != b.key_text()
 }
 
-pub proof fn other_particulars_never_share_a_key(a: Query, b: Query) {
+pub proof fn other_particulars_never_share_a_key(a: Key, b: Key) {
   require a.particulars != b.particulars
 
   claim a.canonical() != b.canonical()
-  claim json.try_decode<Query>(a.key_text()) == a.canonical() and a.key_text() != b.key_text()
+  claim json.try_decode<Key>(a.key_text()) == a.canonical() and a.key_text() != b.key_text()
 }

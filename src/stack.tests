@@ -1,7 +1,7 @@
 import ./bodies
 
 fn key_text_of(weights: Str, row: Str, gm: Str) -> Text {
-  json.decode<Query>(bodies.query(weights, row, "5.2", gm)).key_text()
+  json.decode<Key>(bodies.query(weights, row, "5.2", gm)).key_text()
 }
 
 // If this text changes, the answers that are already filed won't be found again.
@@ -25,7 +25,7 @@ test "metacentric heights that are the same double have different keys" {
 
 test "a key's text ends with its particulars, even if they equal the assumed ones" {
   plain = key_text_of("[20]", "5", "1.5")
-  expect Query { ..json.decode<Query>(plain), particulars: assumed }.key_text()
+  expect Key { ..json.decode<Key>(plain), particulars: assumed }.key_text()
     == plain.trim_suffix("}")
       + `,"particulars":{"roll_degrees":22.000,"roll_radius_m":15.600,"deck_height_m":12.000,`
       + `"racking_limit_kn":150.000,"corner_pull_limit_kn":250.000}}`

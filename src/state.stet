@@ -4,11 +4,11 @@ import server/saved_state { Tx }
 import server/store
 import ./lashing { Assessment, assess }
 import ./model { model_version }
-import ./question { Question }
-import ./stack { Key }
+import ./query { Query }
+import ./stack { CanonicalKey }
 import ./vessel { Filing, Vessel, VesselName }
 
-pub data Answer is Json { id: Text, model_version: Int, key: Key, assessment: Assessment }
+pub data Answer is Json { id: Text, model_version: Int, key: CanonicalKey, assessment: Assessment }
 
 // Where an answer is filed, which is under its model's version and its key's text.
 type Slot = (Int, Text)
@@ -38,17 +38,17 @@ AnswerIndexes is store.Indexes<Slot, Answer> {
 
 pub const database = saved_state.Database<State>.new()
 
-pub fn State.key_for(self, question: Question) -> Key {
-  spec filed = if question.vessel is some(name) { @vessels.row(name) } else { none }
-  claim succeeds == (question.could_exist() and question.has_a_place(filed))
-  claim if succeeds { question.is_keyed_by(result, filed) }
-  claim if succeeds { result == question.key_with(result.particulars) }
+pub fn State.key_for(self, query: Query) -> CanonicalKey {
+  spec filed = if query.vessel is some(name) { @vessels.row(name) } else { none }
+  claim succeeds == (query.could_exist() and query.has_a_place(filed))
+  claim if succeeds { query.is_keyed_by(result, filed) }
+  claim if succeeds { result == query.key_with(result.particulars) }
 
-  question.key(if question.vessel is some(name) { @vessels.get(name) } else { none })
+  query.key(if query.vessel is some(name) { @vessels.get(name) } else { none })
 }
 
 // An answer from another version of the model is never reused, though its id still finds it.
-pub fn State.answer_for(self, key: Key) -> Answer? {
+pub fn State.answer_for(self, key: CanonicalKey) -> Answer? {
   claim result == @answers.row((model_version, key.key_text()))
   claim if result is some(filed) { filed.key == key and filed.model_version == model_version }
   claim if result is some(filed) { filed.assessment == assess(key) }
@@ -142,7 +142,7 @@ pub State is saved_state.Stored {
     kept_assessments = tx.keeps_rule("a new answer is this model's for its key", is_assessed)
     proved require kept_assessments
 
-    // This can't be part of Key's type, since earlier builds filed answers that break it.
+    // This can't be part of the key's type, since earlier builds filed answers that break it.
     could_exist = answers.all_changes(before.answers, (_, _, filed) => {
       answer = filed else return true
       answer.key.is_tall_enough()

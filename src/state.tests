@@ -2,17 +2,12 @@
 import sim
 import tasks
 import ./lashing
-import ./stack { MetacentricHeight, Query, RollAngle }
+import ./stack { MetacentricHeight, Key, RollAngle }
 import ./vessel { Bay, Revision, RevisionSeen }
 
 fn sample_answer(id: Str, metacentric_height_m: MetacentricHeight = 1.5) -> Answer {
-  query = Query { tier_weights_t: [20], row_offset_m: 5, stack_height_m: 2.6, metacentric_height_m }
-  Answer {
-    id,
-    model_version,
-    key: query.canonical(),
-    assessment: lashing.assess(query.canonical()),
-  }
+  key = Key { tier_weights_t: [20], row_offset_m: 5, stack_height_m: 2.6, metacentric_height_m }
+  Answer { id, model_version, key: key.canonical(), assessment: lashing.assess(key.canonical()) }
 }
 
 // Returns whether the rules allow `change` to a state that has the answer "first", and
@@ -53,7 +48,7 @@ test "a new answer has this model's version" {
 
 test "a new answer's stack is tall enough for its tiers" {
   sample = sample_answer("second")
-  key = Query { ..sample.key, tier_weights_t: [20, 20], stack_height_m: each(2.399, 2.4) }
+  key = Key { ..sample.key, tier_weights_t: [20, 20], stack_height_m: each(2.399, 2.4) }
   answer = Answer { ..sample, key, assessment: lashing.assess(key) }
   expect is_allowed(state => state.answers.put(answer.slot(), answer))
     == (key.stack_height_m == 2.4)

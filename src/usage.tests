@@ -1,6 +1,6 @@
 import ./forces { TierForces }
 import ./lashing { assess, judge }
-import ./stack { Particulars, Query, assumed }
+import ./stack { Particulars, Key, assumed }
 
 fn tier_with(racking_kn: Kilonewtons, pull_kn: Kilonewtons = 0) -> Tier {
   judge(TierForces { racking_kn, uplift_kn: pull_kn * 4, weight_above_kn: 0 }, assumed)
@@ -67,23 +67,23 @@ fn plain_usage(tiers: [Tier], limits: Limits) -> Usage {
   }
 }
 
-fn expect_plain_usage(query: Query) {
-  limits = query.particulars_or_assumed().limits()
-  assessment = assess(query.canonical())
+fn expect_plain_usage(key: Key) {
+  limits = key.particulars_or_assumed().limits()
+  assessment = assess(key.canonical())
   usage = usage_of(assessment.tiers, limits)
   expect usage == plain_usage(assessment.tiers, limits)
   expect (usage.grade is :fail) == assessment.limit_exceeded
 }
 
-test "any stack's usage agrees with a plain model, and with its verdict" (query: Query) {
-  expect_plain_usage(query)
+test "any stack's usage agrees with a plain model, and with its verdict" (key: Key) {
+  expect_plain_usage(key)
 }
 
 // Few generated stacks are near a limit. This one has 121.684 kN of racking, and 93.468 of pull.
 test "so does a stack's that's near both of its limits" {
   for racking_n in 119_684..=137_684 by 100 {
     for pull_n in 91_468..=105_468 by 100 {
-      expect_plain_usage(Query {
+      expect_plain_usage(Key {
         tier_weights_t: [24, 24, 24],
         row_offset_m: 10,
         stack_height_m: 7.8,

@@ -5,7 +5,7 @@ import server/scenarios {
 }
 import ../bodies { heavy_stack, made_tall_enough, query, query_about }
 import ../main { with_server }
-import ../stack { Query }
+import ../stack { Key }
 import ./planner { ask, expect_answer_to, fetch, usage_in }
 
 with scenarios
@@ -168,7 +168,7 @@ test "whatever fails, an answer that was given is given again" {
   })
 }
 
-test "any query gets its own key and that key's assessment" (sent: Query) {
+test "any query gets its own key and that key's assessment" (sent: Key) {
   with_server(() => {
     body = query_about(made_tall_enough(sent))
     expect_answer_to(body, ask(body))

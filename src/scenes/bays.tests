@@ -3,7 +3,7 @@ import tasks
 import server/scenarios { Reply, kill, power_loss, start }
 import ../bodies { bay, feeder, heavy_stack, made_tall_enough, place, query_about, vessel_with }
 import ../main { with_server }
-import ../stack { Degrees, Kilonewtons, Metres, Particulars, Query }
+import ../stack { Degrees, Kilonewtons, Metres, Particulars, Key }
 import ./planner {
   ask, ask_in, expect_answer_to, expect_refusal, fetch, file, on_file, passes, per_tier,
 }
@@ -93,7 +93,7 @@ test "a revision changes later answers, keeps earlier ones, and can bring them b
 }
 
 test "any stack in any bay gets its own key and that key's assessment, if its row fits" (
-  sent: Query,
+  sent: Key,
   particulars: Particulars,
 ) {
   with_server(() => {

@@ -3,7 +3,7 @@ import json
 import server/scenarios { Reply, anonymous }
 import ../bodies { heavy_stack, place }
 import ../lashing
-import ../stack { Particulars, Query, assumed }
+import ../stack { Particulars, Key, assumed }
 import ../usage { usage_of }
 
 pub fn ask(body: Str) -> Reply { anonymous().post("/answers", body) }
@@ -36,8 +36,8 @@ pub fn expect_refusal(reply: Reply, field: Str) {
 
 // Checks a reply against the query that was sent, without the store, the cache or `canonical`.
 pub fn expect_answer_to(body: Str, reply: Reply, particulars: Particulars? = none) {
-  sent = json.decode<Query>(body)
-  key = Query { ..sent, particulars, row_offset_m: max(sent.row_offset_m, -sent.row_offset_m) }
+  sent = json.decode<Key>(body)
+  key = Key { ..sent, particulars, row_offset_m: max(sent.row_offset_m, -sent.row_offset_m) }
   expect reply.json_at("key") == json.encode(key)
   expect reply.json_at("assessment") == json.encode(lashing.assess(key))
   limits = (particulars else assumed).limits()

@@ -5,7 +5,7 @@ import ../bodies {
   equal_tiers, feeder, gannet, heavy_stack, least_height, place, query, query_about, vessel_with,
 }
 import ../main { with_server }
-import ../stack { Particulars, Query, assumed }
+import ../stack { Particulars, Key, assumed }
 import ./planner { ask, ask_in, expect_refusal, file, on_file, per_tier, usage_in }
 
 with scenarios
@@ -132,7 +132,7 @@ test "a stack that's under 1.2 m tall for each tier is refused, and files nothin
 }
 
 test "any stack that's too short is refused, with or without a vessel" (
-  sent: Query,
+  sent: Key,
   particulars: Particulars,
 ) {
   with_server(() => {
@@ -140,7 +140,7 @@ test "any stack that's too short is refused, with or without a vessel" (
     just_under = least_height(sent) - 0.001
     for stack_height_m in [min(sent.stack_height_m, just_under), just_under] {
       for more in [[], place("skua", 2)] {
-        expect_refusal(ask(query_about(Query { ..sent, stack_height_m }, more)), "stack_height_m")
+        expect_refusal(ask(query_about(Key { ..sent, stack_height_m }, more)), "stack_height_m")
       }
     }
   })

@@ -3,7 +3,7 @@ import json
 import server/scenarios
 import ../bodies { Fields, bay, feeder, gannet, heavy_stack, made_tall_enough, query, query_about }
 import ../main { with_server }
-import ../stack { Query }
+import ../stack { Key }
 import ../vessel { Filing }
 import ./planner { ask, ask_in, expect_refusal, file }
 
@@ -103,7 +103,7 @@ fn Spelling.applied_to(self, body: Str, is_quoted: Bool) -> Text {
 const figure_chars = ascii_set("-.0123456789")
 
 test "however a query's figures are written, bare or in quotes, it gets the same reply" (
-  sent: Query,
+  sent: Key,
   spelling: Spelling,
 ) {
   with_server(() => {

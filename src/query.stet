@@ -2,11 +2,13 @@
 import error
 import json { Json }
 import ./lashing { assess }
-import ./stack { Key, MetacentricHeight, Particulars, Query, RowOffset, StackHeight, TierWeights }
+import ./stack {
+  CanonicalKey, MetacentricHeight, Particulars, Key, RowOffset, StackHeight, TierWeights,
+}
 import ./vessel { BayNumber, Vessel, VesselName, are_those_of }
 
-// In place of a Query's particulars, this names the vessel and the bay that they're taken from.
-pub data Question {
+// In place of a key's particulars, this names the vessel and the bay that they're taken from.
+pub data Query {
   tier_weights_t: TierWeights,
   row_offset_m: RowOffset,
   stack_height_m: StackHeight,
@@ -16,11 +18,11 @@ pub data Question {
 }
 
 // A null is refused, so a client that has lost its vessel isn't answered for the assumed one.
-pub Question is Json { null_is_none = false }
+pub Query is Json { null_is_none = false }
 
 // `filed` is what's now on file under the vessel's name, if there's one. This fails with a 400 if
 // the stack can't exist, or has no place on it.
-pub fn Question.key(self, filed: Vessel?) -> Key {
+pub fn Query.key(self, filed: Vessel?) -> CanonicalKey {
   claim succeeds == (@could_exist() and @has_a_place(filed))
   claim if succeeds { @is_keyed_by(result, filed) }
 
@@ -58,12 +60,12 @@ fn refusal(field: Str, reason: error.Sentence) -> error.Error {
   error.with_field(error.bad_request(reason), field)
 }
 
-pub fn Question.key_with(self, particulars: Particulars?) -> Key {
+pub fn Query.key_with(self, particulars: Particulars?) -> CanonicalKey {
   claim result.tier_weights_t == @tier_weights_t and result.row_offset_m == @row_offset_m.abs()
   claim result.stack_height_m == @stack_height_m and result.particulars == particulars
   claim result.metacentric_height_m == @metacentric_height_m
 
-  query = Query {
+  as_sent = Key {
     tier_weights_t: @tier_weights_t,
     row_offset_m: @row_offset_m,
     stack_height_m: @stack_height_m,
@@ -71,17 +73,17 @@ pub fn Question.key_with(self, particulars: Particulars?) -> Key {
     particulars,
   }
 
-  query.canonical()
+  as_sent.canonical()
 }
 
 // Whether the stack has at least 1,200 mm for each tier.
-pub spec fn Question.could_exist(self) -> Bool {
+pub spec fn Query.could_exist(self) -> Bool {
   @stack_height_m.units >= 1_200 * @tier_weights_t.size
 }
 
 // Whether this names neither a vessel nor a bay, or else names a bay that `filed` has, and a row
 // within half its breadth.
-pub spec fn Question.has_a_place(self, filed: Vessel?) -> Bool {
+pub spec fn Query.has_a_place(self, filed: Vessel?) -> Bool {
   if @vessel is none { return @bay is none }
   filed is some(named)
     and named.bays.any(own => @bay == own.bay)
@@ -89,7 +91,7 @@ pub spec fn Question.has_a_place(self, filed: Vessel?) -> Bool {
 }
 
 // Whether `key` has the particulars of the bay that this names, or none if it names no vessel.
-pub spec fn Question.is_keyed_by(self, key: Key, filed: Vessel?) -> Bool {
+pub spec fn Query.is_keyed_by(self, key: CanonicalKey, filed: Vessel?) -> Bool {
   if @vessel is none { return key.particulars is none }
   filed is some(named) and key.particulars is some(particulars) and every own in named.bays {
     if @bay == own.bay { are_those_of(particulars, named, own) }
