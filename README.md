@@ -133,7 +133,7 @@ The forces are those at the end of a harmonic roll that raises the stack's row. 
 | `lifting` | True if the uplift exceeds that weight |
 | `corner_pull_kn` | The pull on each twistlock on the raised side, which is a quarter of that excess |
 
-`limit_exceeded` is true if any tier is over either limit. The constants are in src/forces.stet, and the assumed particulars in src/stack.stet. If you change one, or a formula, the build stops and gives you a fingerprint to add to the list in src/model.stet. That raises `model_version`, so that older answers aren't reused. Add the new version's assumed limits to the list below it, so that older answers keep their `usage`. The fingerprint comes from 124 sample stacks, each on the assumed vessel and on another, and from tiers at each limit, so if your change affects none of those, add a sample that it does affect. Keep a fingerprint on the list even if you revert its change. If two models do get one version, a query whose filed answer is stale gets a 500, until a new sample raises the version.
+`limit_exceeded` is true if any tier is over either limit. The constants are in src/forces.stet, and the assumed particulars in src/stack.stet. If you change one, or a formula, the build stops and gives you an entry to add to the list in src/model.stet. That raises `model_version`, so that older answers aren't reused. The fingerprint comes from 124 sample stacks, each on the assumed vessel and on another, and from tiers at each limit, so if your change affects none of those, add a sample that it does affect. Keep a fingerprint on the list even if you revert its change. If two models do get one version, a query whose filed answer is stale gets a 500, until a new sample raises the version.
 
 ## What's proved
 The proofs start once a request has been read from its JSON, and stop before the reply is written as JSON. They say what holds when a request succeeds, and don't promise that it will. They trust Stet's libraries, including the store, and assume that memory and time don't run out.
@@ -196,4 +196,4 @@ The two rules above that begin "No request" are proved, and are also checked at 
 - That a query sees every revision that was acknowledged before it, and that just one of two racing changes wins. Both rest on the store, and are tried under simulated races.
 - That data from the build before vessels still opens, and its answer is given byte for byte, with `usage` added.
 - That the commands above back up and restore a vessel and its answer, and that such a backup is refused if its last write is cut short.
-- That src/model.stet lists the assumed limits for each version, and that a fetched answer goes without `usage` only if it names no vessel and this build doesn't know its version.
+- That a fetched answer goes without `usage` only if it names no vessel and this build doesn't know its version.

@@ -12,7 +12,7 @@ import ./figures { Figures }
 import ./lashing { Assessment }
 import ./model { model_version }
 import ./query { Query }
-import ./stack { ForceLimit, CanonicalKey, Limits }
+import ./stack { ForceLimit, CanonicalKey }
 import ./state { database, Answer, State }
 import ./usage { Usage, is_usage_of, usage_of }
 
@@ -43,18 +43,18 @@ fn with_usage(take answer: Answer) -> ShownAnswer {
     true
   }
 
-  limits = model.limits_for(answer.key, answer.model_version)
-  usage = limits.map(own => usage_of(answer.assessment.tiers, own))
+  particulars = model.particulars_for(answer.key, answer.model_version)
+  usage = particulars.map(own => usage_of(answer.assessment.tiers, own))
   ShownAnswer { answer: format.Flat(answer), usage }
 }
 
 spec fn ShownAnswer.is_measured_by(
   self,
-  racking_kn: ForceLimit,
-  corner_pull_kn: ForceLimit,
+  racking_limit_kn: ForceLimit,
+  corner_pull_limit_kn: ForceLimit,
 ) -> Bool {
   @usage is some(usage)
-    and is_usage_of(usage, @answer.value.assessment.tiers, Limits { racking_kn, corner_pull_kn })
+    and is_usage_of(usage, @answer.value.assessment.tiers, racking_limit_kn, corner_pull_limit_kn)
 }
 
 pub fn add_routes(edit router: http.Router<()>) {

@@ -20,9 +20,10 @@ test "an answer from another model's version has the usage of its own forces and
   if key.particulars is none and version != 1 {
     expect shown == json.encode(answer)
   } else {
-    usage = usage_of(assessment.tiers, stack.Limits {
-      racking_kn: key.particulars?.racking_limit_kn else 150,
-      corner_pull_kn: key.particulars?.corner_pull_limit_kn else 250,
+    usage = usage_of(assessment.tiers, stack.Particulars {
+      ..stack.assumed,
+      racking_limit_kn: key.particulars?.racking_limit_kn else 150,
+      corner_pull_limit_kn: key.particulars?.corner_pull_limit_kn else 250,
     })
 
     expect shown == "{json.encode(answer).trim_suffix("}")},\"usage\":{json.encode(usage)}}"

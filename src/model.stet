@@ -11,31 +11,44 @@ import sha256
 import ./forces { TierForces }
 import ./lashing { Tier, assess, judge }
 import ./stack {
-  Degrees, CanonicalKey, Kilonewtons, Limits, MetacentricHeight, Metres, Particulars, Key, Tonnes,
-  assumed,
+  Degrees, CanonicalKey, Kilonewtons, MetacentricHeight, Metres, Particulars, Key, Tonnes, assumed,
 }
 
-// Each version's fingerprint, from version 1 on. Add a new one at the end, and never edit or remove
-// one, since answers are on file under its position.
-const fingerprints: List<Text> = ["4c83f49f4b305867-c398ea1d5cea3971"]
-
-// The limits that each of those versions assumed, which a key without particulars doesn't hold.
-// Add to this with each fingerprint, and never edit it, since old answers' usage comes from it.
-const assumed_limits: List<Limits> = [Limits { racking_kn: 150, corner_pull_kn: 250 }]
-
-pub const model_version: Int = version_of(fingerprint())
-
-// The limits that `version` judged `key` by. It's none if they're ones that a later build assumed.
-pub fn limits_for(key: CanonicalKey, version: Int) -> Limits? {
-  if key.particulars is some(own) { return own.limits() }
-  if 1 <= version <= assumed_limits.size { assumed_limits[version - 1] } else { none }
+data Version {
+  fingerprint: Text,
+  assumed: Particulars,  // A key without a vessel doesn't hold these, and its usage needs them.
 }
 
-fn version_of(found: Str) -> Int {
-  at = fingerprints.find_where(known => known == found)
-    else panic("the model has changed, so add its fingerprint to the end of the list: {found}")
-  at + 1
+// Every version, from 1 on. Add a new one at the end, and never edit or remove one, since answers
+// are on file under its position.
+const versions: List<Version> = [
+  Version {
+    fingerprint: "4c83f49f4b305867-c398ea1d5cea3971",
+    assumed: Particulars {
+      roll_degrees: 22,
+      roll_radius_m: 15.6,
+      deck_height_m: 12,
+      racking_limit_kn: 150,
+      corner_pull_limit_kn: 250,
+    },
+  },
+]
+
+pub const model_version: Int = present_number()
+
+// The particulars that `version` judged `key` by. It's none if a later build assumed them.
+pub fn particulars_for(key: CanonicalKey, version: Int) -> Particulars? {
+  if key.particulars is some(own) { return own }
+  if 1 <= version <= versions.size { versions[version - 1].assumed } else { none }
 }
+
+fn present_number() -> Int {
+  present = Version { fingerprint: fingerprint(), assumed }
+  number_of(present)
+    else panic("the model has changed, so add this to the end of `versions`: {present}")
+}
+
+fn number_of(version: Version) -> Int? { versions.find(version).map(at => at + 1) }
 
 // The first half is from the assumed vessel, and the second from the same stacks on other vessels.
 fn fingerprint() -> Text {

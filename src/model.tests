@@ -1,17 +1,18 @@
-// If an earlier fingerprint were replaced or moved, its answers would be given for another model.
-test "version 1 keeps its place, and no two versions have one fingerprint" {
-  expect version_of("4c83f49f4b305867-c398ea1d5cea3971") == 1
-  expect Set.of(fingerprints).size == fingerprints.size
+// If an earlier version were replaced or moved, its answers would be given for another model.
+test "version 1 keeps its place and its limits, and no two versions have one fingerprint" {
+  first = versions[0]
+  expect first.fingerprint == "4c83f49f4b305867-c398ea1d5cea3971" and number_of(first) == 1
+  expect first.assumed.racking_limit_kn == 150 and first.assumed.corner_pull_limit_kn == 250
+  expect Set.of(versions.map(version => version.fingerprint)).size == versions.size
 }
 
-test "each version's assumed limits are listed, and version 1 keeps its own" {
-  expect assumed_limits.size == fingerprints.size
-  expect assumed_limits[0] == Limits { racking_kn: 150, corner_pull_kn: 250 }
-  expect assumed_limits[model_version - 1] == assumed.limits()
+test "the running program has the fingerprint and the assumed particulars that the build found" {
+  expect versions[model_version - 1] == Version { fingerprint: fingerprint(), assumed }
 }
 
-test "the running program has the fingerprint that the build found" {
-  expect version_of(fingerprint()) == model_version
+test "a version isn't known by its fingerprint alone" {
+  mislisted = Version { ..versions[0], assumed: Particulars { ..assumed, racking_limit_kn: 1 } }
+  expect number_of(mislisted) is none
 }
 
 test "the sample stacks get every verdict, both ways" {

@@ -32,12 +32,6 @@ pub data Particulars is Json {
   corner_pull_limit_kn: ForceLimit,
 }
 
-pub data Limits { racking_kn: ForceLimit, corner_pull_kn: ForceLimit }
-
-pub fn Particulars.limits(self) -> Limits {
-  Limits { racking_kn: @racking_limit_kn, corner_pull_kn: @corner_pull_limit_kn }
-}
-
 // These stand in when a query names no vessel. The roll radius is 0.39 of a 40 m beam, and the
 // limits are the usual ones for an ISO container's end frame, and for a twistlock in tension.
 pub const assumed = Particulars {

@@ -1,7 +1,7 @@
 // How near a stack is to its limits, as one figure and one word.
 import json { Json }
 import ./lashing { Tier }
-import ./stack { ForceLimit, Kilonewtons, Limits }
+import ./stack { ForceLimit, Kilonewtons, Particulars }
 
 pub type ForceKind = racking | corner_pull
 pub type Grade = pass | narrow_pass | fail
@@ -20,18 +20,19 @@ fn Share.percent(self) -> Int {
   @force_kn.units.mul_div(100, @limit_kn.units, :half_up) else panic("a limit is at least 1 kN")
 }
 
-pub fn usage_of(tiers: [Tier], limits: Limits) -> Usage {
+pub fn usage_of(tiers: [Tier], particulars: Particulars) -> Usage {
   claim never panics
   claim terminates
-  claim is_usage_of(result, tiers, limits)
+  claim is_usage_of(result, tiers, particulars.racking_limit_kn, particulars.corner_pull_limit_kn)
 
   // A planner is never told to load a stack that's over a limit, or to restow one that isn't.
   claim (result.grade is :fail) == tiers.any(
-    tier => tier.racking_kn > limits.racking_kn or tier.corner_pull_kn > limits.corner_pull_kn
+    tier => tier.racking_kn > particulars.racking_limit_kn
+      or tier.corner_pull_kn > particulars.corner_pull_limit_kn
   )
 
-  var racking = Share { force_kn: 0, limit_kn: limits.racking_kn }
-  var pull = Share { force_kn: 0, limit_kn: limits.corner_pull_kn }
+  var racking = Share { force_kn: 0, limit_kn: particulars.racking_limit_kn }
+  var pull = Share { force_kn: 0, limit_kn: particulars.corner_pull_limit_kn }
   for at, tier in tiers {
     invariant racking.force_kn.units == greatest_newtons(tiers[..at], :racking)
     invariant pull.force_kn.units == greatest_newtons(tiers[..at], :corner_pull)
@@ -52,10 +53,15 @@ fn Share.grade(self) -> Grade {
 }
 
 // Whether `usage` is what README.md says that it is, for these tiers and limits.
-pub spec fn is_usage_of(usage: Usage, tiers: [Tier], limits: Limits) -> Bool {
+pub spec fn is_usage_of(
+  usage: Usage,
+  tiers: [Tier],
+  racking_limit_kn: ForceLimit,
+  corner_pull_limit_kn: ForceLimit,
+) -> Bool {
   racking = greatest_newtons(tiers, :racking)
   pull = greatest_newtons(tiers, :corner_pull)
-  (racking_limit, pull_limit) = (limits.racking_kn.units, limits.corner_pull_kn.units)
+  (racking_limit, pull_limit) = (racking_limit_kn.units, corner_pull_limit_kn.units)
   is_racking = racking * pull_limit >= pull * racking_limit
   (force, limit) = if is_racking { (racking, racking_limit) } else { (pull, pull_limit) }
   is_over = racking > racking_limit or pull > pull_limit

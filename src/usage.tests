@@ -1,13 +1,18 @@
 import ./forces { TierForces }
 import ./lashing { assess, judge }
-import ./stack { Particulars, Key, assumed }
+import ./stack { Key, assumed }
 
 fn tier_with(racking_kn: Kilonewtons, pull_kn: Kilonewtons = 0) -> Tier {
   judge(TierForces { racking_kn, uplift_kn: pull_kn * 4, weight_above_kn: 0 }, assumed)
 }
 
-fn summary(tiers: [Tier], racking_kn: ForceLimit = 200, corner_pull_kn: ForceLimit = 400) -> Text {
-  Usage { percent, force, grade } = usage_of(tiers, Limits { racking_kn, corner_pull_kn })
+fn summary(
+  tiers: [Tier],
+  racking_limit_kn: ForceLimit = 200,
+  corner_pull_limit_kn: ForceLimit = 400,
+) -> Text {
+  particulars = Particulars { ..assumed, racking_limit_kn, corner_pull_limit_kn }
+  Usage { percent, force, grade } = usage_of(tiers, particulars)
   "{percent} {force.name} {grade.name}"
 }
 
@@ -46,10 +51,11 @@ test "shares are exact, and have no ceiling, for the largest forces" {
 }
 
 // Lists every share, with racking first, over one denominator, and takes the first of the greatest.
-fn plain_usage(tiers: [Tier], limits: Limits) -> Usage {
-  whole = i128(limits.racking_kn.units) * limits.corner_pull_kn.units
-  shares = tiers.map(tier => i128(tier.racking_kn.units) * limits.corner_pull_kn.units)
-    + tiers.map(tier => i128(tier.corner_pull_kn.units) * limits.racking_kn.units)
+fn plain_usage(tiers: [Tier], particulars: Particulars) -> Usage {
+  Particulars { racking_limit_kn, corner_pull_limit_kn, .. } = particulars
+  whole = i128(racking_limit_kn.units) * corner_pull_limit_kn.units
+  shares = tiers.map(tier => i128(tier.racking_kn.units) * corner_pull_limit_kn.units)
+    + tiers.map(tier => i128(tier.corner_pull_kn.units) * racking_limit_kn.units)
   at = shares.find_where(share => shares.all(other => other <= share)) else panic("it has a tier")
   percent = Int((shares[at] * 200 + whole) / (whole * 2))
   by_percent: Grade = if percent < 90 {
@@ -68,10 +74,10 @@ fn plain_usage(tiers: [Tier], limits: Limits) -> Usage {
 }
 
 fn expect_plain_usage(key: Key) {
-  limits = key.particulars_or_assumed().limits()
+  particulars = key.particulars_or_assumed()
   assessment = assess(key.canonical())
-  usage = usage_of(assessment.tiers, limits)
-  expect usage == plain_usage(assessment.tiers, limits)
+  usage = usage_of(assessment.tiers, particulars)
+  expect usage == plain_usage(assessment.tiers, particulars)
   expect (usage.grade is :fail) == assessment.limit_exceeded
 }
 

@@ -40,6 +40,6 @@ pub fn expect_answer_to(body: Str, reply: Reply, particulars: Particulars? = non
   key = Key { ..sent, particulars, row_offset_m: max(sent.row_offset_m, -sent.row_offset_m) }
   expect reply.json_at("key") == json.encode(key)
   expect reply.json_at("assessment") == json.encode(lashing.assess(key))
-  limits = (particulars else assumed).limits()
-  expect reply.json_at("usage") == json.encode(usage_of(lashing.assess(key).tiers, limits))
+  usage = usage_of(lashing.assess(key).tiers, particulars else assumed)
+  expect reply.json_at("usage") == json.encode(usage)
 }
