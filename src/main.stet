@@ -10,13 +10,13 @@ import server/config
 import server/http
 import server/saved_state
 import server/saved_state_disk
-import ./answers
+import ./answer_routes
 import ./state { database }
-import ./vessels
+import ./vessel_routes
 
 fn add_routes(edit router: http.Router<()>) {
-  answers.add_routes(edit router)
-  vessels.add_routes(edit router)
+  answer_routes.add_routes(edit router)
+  vessel_routes.add_routes(edit router)
   router.health("/healthz", () => true)
 }
 
@@ -29,7 +29,7 @@ fn main() {
 
   // Check the settings first, since opening the data may upgrade it, and that can't be undone.
   http_config.validate(host)
-  assessments = cached.new(answers.Assessor {})
+  assessments = cached.new(answer_routes.Assessor {})
   with saved_state.Store = saved_state_disk.open(database),
       settings.Given = settings.give(assessments) {
     // Up to four cores serve requests. They share what's provided above, and each has its own

@@ -1,10 +1,17 @@
 // A planner's own vessel, as it's sent and as it's kept.
+import error
 import json { Json }
 import ./stack { DeckHeight, ForceLimit, Metres, Particulars, RollAngle, RollRadius, RowOffset }
 
 pub type VesselName = Text
   where 1 <= it.size <= 40 and it.bytes.all(c => c is 'a'..='z' | '0'..='9' | '-'),
     "must be 1 to 40 lower-case letters, digits and hyphens"
+
+// Returns the words above. A `where` can't take them from a constant, so this reads a bad name.
+pub fn name_rule() -> error.Sentence {
+  _ = json.decode<VesselName>(`""`) catch refusal { return refusal.reason_as_sentence() }
+  panic("a name can't be empty")
+}
 
 pub type Revision = Int where it >= 1
 pub type Breadth = Metres where 5 <= it <= 100

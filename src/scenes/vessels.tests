@@ -116,7 +116,10 @@ test "a vessel may have every figure at either end of its range" {
 test "a name has only lower-case letters, digits and hyphens, and at most 40" {
   with_server(() => {
     for name in ["Skua", "sk_ua", "sk%20ua", "sk%2Fua", "sk%C3%BAa", "skua.", "a".repeat(41)] {
-      expect_refusal(file(name, feeder()), "name")
+      reply = file(name, feeder())
+      expect_refusal(reply, "name")
+      expect reply.text_at("message")
+        == "name: must be 1 to 40 lower-case letters, digits and hyphens"
       expect on_file(name).status() == 404
     }
   })

@@ -6,7 +6,7 @@ import server/saved_state
 import server/verbs { Verbs }
 import ./figures { Figures }
 import ./state { database, State }
-import ./vessel { Filing, Vessel, VesselName }
+import ./vessel { Filing, Vessel, VesselName, name_rule }
 
 pub fn add_routes(edit router: http.Router<()>) {
   router.write("PUT /vessels/:name*", file)
@@ -23,12 +23,8 @@ fn file(_: Anyone<NoLimit>, name: WithSlashes, filing: Figures<Filing>) -> Vesse
   }
 
   // Any bad name has to get a 400 that names its field, which the router wouldn't give.
-  valid_name = error.check_field(
-    "name",
-    VesselName.of(name.text),
-    "must be 1 to 40 lower-case letters, digits and hyphens",
-  )
-
+  valid_name =
+    VesselName.of(name.text) else fail error.with_field(error.bad_request(name_rule()), "name")
   database.change(rules.no_caller(), (state, _) => {
     state.file_vessel(valid_name, filing.value)
       else fail error.with_field(error.conflict("isn't the present revision"), "replaces")
