@@ -12,7 +12,7 @@ import ./figures { Figures }
 import ./lashing { Assessment }
 import ./model { model_version }
 import ./query { Query }
-import ./stack { ForceLimit, CanonicalKey }
+import ./stack { ForceLimit, CanonicalKey, could_exist }
 import ./state { database, Answer, State }
 import ./usage { Usage, is_usage_of, usage_of }
 
@@ -78,10 +78,9 @@ fn ask(_: Anyone<NoLimit>, request: Request, body: Later<Figures<Query>>) -> Sho
       and (usage.grade is :fail) == result.answer.value.assessment.limit_exceeded
   }
 
-  // No stack is answered with less than 1,200 mm for each tier, even from what's on file.
+  // No stack is answered if it's too short for its tiers, even from what's on file.
   claim if succeeds {
-    result.answer.value.key.stack_height_m.units
-      >= 1_200 * result.answer.value.assessment.tiers.size
+    could_exist(result.answer.value.key.stack_height_m, result.answer.value.assessment.tiers.size)
   }
 
   // Nothing that's sent in the URL is passed over. Such a query gets no answer, and files nothing.
@@ -114,7 +113,7 @@ fn find_or_file(request: Request, query: Query) -> Answer {
 
   // Only a stack that can exist gets one, whatever is on file, and any other files nothing.
   claim if succeeds {
-    result.key.stack_height_m.units >= 1_200 * result.key.tier_weights_t.size
+    could_exist(result.key.stack_height_m, result.key.tier_weights_t.size)
   }
 
   claim if not query.could_exist() { saved_state.Database<State>.change<Answer> never called }

@@ -4,6 +4,7 @@ import json { Json }
 import ./lashing { assess }
 import ./stack {
   CanonicalKey, MetacentricHeight, Particulars, Key, RowOffset, StackHeight, TierWeights,
+  could_exist, is_tall_enough,
 }
 import ./vessel { BayNumber, Vessel, VesselName, are_those_of }
 
@@ -38,12 +39,11 @@ pub fn Query.key(self, filed: Vessel?) -> CanonicalKey {
     }
   }
 
-  without_vessel = @key_with(none)
-  if not without_vessel.is_tall_enough() {
+  if not is_tall_enough(@stack_height_m, @tier_weights_t) {
     fail refusal("stack_height_m", "is the whole stack's height, and must be at least 1.2 m a tier")
   }
 
-  if @vessel is none and @bay is none { return without_vessel }
+  if @vessel is none and @bay is none { return @key_with(none) }
 
   if @vessel is none { fail refusal("vessel", "is needed with a bay") }
   number = @bay else fail refusal("bay", "is needed with a vessel")
@@ -76,10 +76,7 @@ pub fn Query.key_with(self, particulars: Particulars?) -> CanonicalKey {
   as_sent.canonical()
 }
 
-// Whether the stack has at least 1,200 mm for each tier.
-pub spec fn Query.could_exist(self) -> Bool {
-  @stack_height_m.units >= 1_200 * @tier_weights_t.size
-}
+pub spec fn Query.could_exist(self) -> Bool { could_exist(@stack_height_m, @tier_weights_t.size) }
 
 // Whether this names neither a vessel nor a bay, or else names a bay that `filed` has, and a row
 // within half its breadth.

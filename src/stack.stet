@@ -18,6 +18,20 @@ pub type StackHeight = Metres where 0 < it <= 1_000
 // 17 places hold any double from 0.1 up, in its shortest form. A finer number is refused.
 pub type MetacentricHeight = Decimal(17) where 0 < it <= 90
 
+// A half-height box is a little taller than this, so a stack that has less can't exist.
+const least_tier_height_m: Metres = 1.2
+
+pub fn is_tall_enough(height_m: StackHeight, weights: TierWeights) -> Bool {
+  claim result == could_exist(height_m, weights.size)
+
+  height_m >= least_tier_height_m * weights.size
+}
+
+// The same rule in millimetres, for claims. It's kept apart so that one slip can't change both.
+pub spec fn could_exist(height_m: StackHeight, tier_count: Int) -> Bool {
+  height_m.units >= 1_200 * tier_count
+}
+
 pub type RollAngle = Degrees where 5 <= it <= 45
 pub type RollRadius = Metres where 4 <= it <= 40  // the radius of gyration
 pub type DeckHeight = Metres where 0 <= it <= 50  // above the roll axis
@@ -52,13 +66,6 @@ pub data Key is Json {
 }
 
 pub fn Key.particulars_or_assumed(self) -> Particulars { @particulars else assumed }
-
-// A half-height box is a little taller than this, so a stack that has less can't exist.
-const least_tier_height_m: Metres = 1.2
-
-pub fn Key.is_tall_enough(self) -> Bool {
-  @stack_height_m >= least_tier_height_m * @tier_weights_t.size
-}
 
 // A row and its mirror share an answer, so the one on the starboard side stands for both.
 pub type CanonicalKey = Key where it.row_offset_m >= 0

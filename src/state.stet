@@ -5,7 +5,7 @@ import server/store
 import ./lashing { Assessment, assess }
 import ./model { model_version }
 import ./query { Query }
-import ./stack { CanonicalKey }
+import ./stack { CanonicalKey, is_tall_enough }
 import ./vessel { Filing, Vessel, VesselName }
 
 pub data Answer is Json { id: Text, model_version: Int, key: CanonicalKey, assessment: Assessment }
@@ -77,7 +77,7 @@ pub fn State.file(edit self, take answer: Answer) -> Answer {
   require answer.is_current()
 
   // The rules' proof can't carry this from where the key was made, so it's checked too.
-  require answer.key.is_tall_enough()
+  require is_tall_enough(answer.key.stack_height_m, answer.key.tier_weights_t)
 
   claim @answers.row(answer.slot()) == result
   claim result.key == answer.key and result.model_version == model_version
@@ -143,12 +143,12 @@ pub State is saved_state.Stored {
     proved require kept_assessments
 
     // This can't be part of the key's type, since earlier builds filed answers that break it.
-    could_exist = answers.all_changes(before.answers, (_, _, filed) => {
+    none_short = answers.all_changes(before.answers, (_, _, filed) => {
       answer = filed else return true
-      answer.key.is_tall_enough()
+      is_tall_enough(answer.key.stack_height_m, answer.key.tier_weights_t)
     })
 
-    kept_heights = tx.keeps_rule("a new answer's stack is tall enough for its tiers", could_exist)
+    kept_heights = tx.keeps_rule("a new answer's stack is tall enough for its tiers", none_short)
     proved require kept_heights
 
     none_removed = vessels.all_changes(before.vessels, (_, _, filed) => filed is not none)
