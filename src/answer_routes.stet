@@ -89,11 +89,17 @@ fn ask(_: Anyone<NoLimit>, request: Request, body: Later<Figures<Query>>) -> Sho
   }
 
   // This comes first, since a body is likely to lack the fields that were put in the URL.
-  if request.target().find('?') is some(mark) and mark < request.target().size - 1 {
+  refuse_fields_in_url(request.target())
+  with_usage(find_or_file(request, body.read().value))
+}
+
+// A vessel that was named there would be passed over, and the stack judged for the assumed one.
+fn refuse_fields_in_url(url: Str) {
+  claim fails == goes_on_after_a_mark(url)
+
+  if url.find('?') is some(mark) and mark < url.size - 1 {
     fail error.bad_request("a query's fields go in the body, and not in the URL")
   }
-
-  with_usage(find_or_file(request, body.read().value))
 }
 
 spec fn goes_on_after_a_mark(url: Str) -> Bool {
@@ -101,21 +107,14 @@ spec fn goes_on_after_a_mark(url: Str) -> Bool {
 }
 
 fn find_or_file(request: Request, query: Query) -> Answer {
-  // A query gets an answer for its own key, whether that's new or was on file.
+  // A query gets an answer for its own key, whether that's new or was on file. The claims of
+  // `State.key_for` say which key that is, and which queries have none.
   claim if succeeds {
     result.model_version == model_version
       and any State.key_for(_, asked) returned key { asked == query and result.key == key }
   }
 
-  // That key is for the stack that was sent, and has particulars just if a vessel was named.
-  claim if succeeds { result.key == query.key_with(result.key.particulars) }
-  claim if succeeds { (result.key.particulars is none) == (query.vessel is none) }
-
-  // Only a stack that can exist gets one, whatever is on file, and any other files nothing.
-  claim if succeeds {
-    could_exist(result.key.stack_height_m, result.key.tier_weights_t.size)
-  }
-
+  // A stack that can't exist files nothing.
   claim if not query.could_exist() { saved_state.Database<State>.change<Answer> never called }
 
   // It has the forces and verdicts that this build works out for that key, whatever is on file.
@@ -135,7 +134,6 @@ fn find_or_file(request: Request, query: Query) -> Answer {
     (present_key, state.answer_for(present_key))
   })
 
-  prove key == query.key_with(key.particulars)
   if on_file is some(filed) { return filed }
 
   assessment = settings.Given<Assessments>.get().ask(key)
