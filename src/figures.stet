@@ -11,6 +11,10 @@ pub data Figures<T> { value: T }
 pub Figures<T: Input + Json + Owned> is Input {
   source = :body
   fn read(request: Request, name: Str) -> Figures<T> {
+    // An input can read itself only by the opt-out `any_sent`, under which nothing checks the names
+    // that it reads against the route. That's safe here, since it reads only the body. It's needed
+    // so that the server's own reader judges the body both times. `json.decode_strict` would change
+    // the refusals' codes, and refuse a bay of 1.0.
     sent = request.any_sent()
     value = sent.read<T>(name) catch refusal {
       var body = sent.read<json.Tree>(name) catch _ { fail refusal }
@@ -24,6 +28,8 @@ pub Figures<T: Input + Json + Owned> is Input {
 
 // A figure's name ends in its unit. That tells it from a whole number such as `bay`, which may not
 // be quoted, and from a vessel's name, which may look like a number.
+//
+// If you add a field with another unit, list that here, or the field will refuse a quoted "1e1".
 const units: List<Text> = ["_t", "_m", "_kn", "_degrees"]
 
 // allow(may-not-terminate): it walks a tree, which the server reads to a depth of 100 at most

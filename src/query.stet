@@ -9,6 +9,7 @@ import ./stack {
 import ./vessel { BayNumber, Vessel, VesselName, are_those_of }
 
 // In place of a key's particulars, this names the vessel and the bay that they're taken from.
+// A figure's name has to end in one of the `units` in figures.stet.
 pub data Query {
   tier_weights_t: TierWeights,
   row_offset_m: RowOffset,

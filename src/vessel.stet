@@ -32,7 +32,8 @@ pub type RisingBays = List<Bay> where every at in 1..it.size { it[at - 1].bay < 
 
 pub type RevisionSeen = Int where it >= 0  // 0 for a new vessel
 
-// What a planner sends to file or revise a vessel.
+// What a planner sends to file or revise a vessel. A figure's name, here or in a Bay, has to end in
+// one of the `units` in figures.stet.
 pub data Filing is Json {
   replaces: RevisionSeen,
   roll_degrees: RollAngle,
