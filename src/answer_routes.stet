@@ -16,8 +16,12 @@ import ./stack { ForceLimit, CanonicalKey, could_exist }
 import ./state { database, Answer, State }
 import ./usage { Usage, is_usage_of, usage_of }
 
-// A plan's repeated stacks tend to arrive together, before the first of their answers is on file.
-// The cache has them share one computation. After that the store has it, so entries can be brief.
+// Works out the assessment of a key that has no answer on file yet. A plan's repeated stacks tend
+// to arrive together, and the cache has them share this step. Once the answer is filed, the cache
+// isn't asked for it again, so entries can be brief.
+//
+// That doesn't spare a query the computation. Neither the cache nor the disk is trusted, so each
+// query works its assessment out again as a check (see `Answer.is_current`).
 pub data Assessor {}
 
 pub Assessor is cached.Source {
@@ -138,6 +142,7 @@ fn find_or_file(request: Request, query: Query) -> Answer {
 
   assessment = settings.Given<Assessments>.get().ask(key)
   database.change(rules.no_caller(), (state, tx) => {
+    // allow(slow-guard): it checks what the cache gave, which no proof can, for 100 tiers at most
     state.file(Answer { id: tx.new_id(), model_version, key, assessment })
   })
 }

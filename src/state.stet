@@ -15,7 +15,11 @@ type Slot = (Int, Text)
 
 fn Answer.slot(self) -> Slot { (@model_version, @key.key_text()) }
 
-// Whether this is what the present model makes of its key.
+// Whether this is what the present model makes of its key. It works the assessment out again, and
+// is asked in three places, each of which stops a wrong answer from a different source:
+// - `State.answer_for` checks one from the disk, which another model may have filed.
+// - `State.file` checks one from the cache, which a proof can't see into.
+// - `State.rules` checks every write, so it also covers code that doesn't go through `State.file`.
 fn Answer.is_current(self) -> Bool {
   @model_version == model.model_version and @assessment == assess(@key)
 }
@@ -73,7 +77,7 @@ pub fn State.answer_with_id(self, id: Str) -> Answer? {
 
 // Files `answer` unless its slot is taken, and returns the one that's on file.
 pub fn State.file(edit self, take answer: Answer) -> Answer {
-  // The assessment has come through the cache, which a proof can't see into, so this is checked.
+  // The assessment has come through the cache. The claims below and the rules' proof rest on this.
   require answer.is_current()
 
   // The rules' proof can't carry this from where the key was made, so it's checked too.
