@@ -7,6 +7,7 @@ import ./stack {
   CanonicalKey, Kilonewtons, MetacentricHeight, Particulars, Key, RollAngle, Tonnes,
   is_same_or_mirrored,
 }
+import ./conversions
 
 type Acceleration = Decimal(2)  // m/s²
 const gravity: Acceleration = 9.81
@@ -53,7 +54,7 @@ fn swing_of(particulars: Particulars, metacentric_height_m: MetacentricHeight) -
 
   angle = F64(particulars.roll_degrees).to_radians()
   radius_m = F64(particulars.roll_radius_m)
-  angle * F64(gravity) * as_float(metacentric_height_m) / (radius_m * radius_m)
+  angle * F64(gravity) * conversions.as_float(metacentric_height_m) / (radius_m * radius_m)
 }
 
 // Returns the force on one tonne that's `height_m` above the deck.
@@ -100,22 +101,6 @@ proof fn every_roll_has_a_bounded_tilt(degrees: RollAngle) {
       unfold F64.cos
     }
   }
-}
-
-// Returns the nearest float, as `F64(height)` does. A proof can't find the range of that for a
-// number with this many digits.
-fn as_float(height: MetacentricHeight) -> F64 {
-  claim never panics
-  claim 0.0 <= result <= 90.001
-
-  // Both sides of this division are exact, so it only rounds once.
-  if height.units <= 1 << 53 { return F64(height.units) / 1e17 }
-
-  // 10^17 is 5^17 times 2^17. This divides by the first to more bits than the result has, and puts
-  // an odd bit after them for the remainder, so that only the sum rounds.
-  fives = 762_939_453_125
-  fraction = Int((i128(height.units % fives) << 51) / fives) * 2 + 1
-  (F64(height.units / fives) + F64(fraction) / F64(1 << 52)) / F64(1 << 17)
 }
 
 // Returns the forces at each tier, from the bottom up. The tiers are taken to be equally tall, with
@@ -173,8 +158,10 @@ pub fn tier_forces(key: CanonicalKey) -> List<TierForces> {
     mass += weight
 
     tiers.insert(0, TierForces {
-      racking_kn: to_nearest_newton(shear / 2.0),
-      uplift_kn: to_nearest_newton(tipping_moment / (corner_spacing_m / 2.0) + from_above.vertical),
+      racking_kn: conversions.to_nearest_newton(shear / 2.0),
+      uplift_kn: conversions.to_nearest_newton(
+        tipping_moment / (corner_spacing_m / 2.0) + from_above.vertical
+      ),
       weight_above_kn: weight_of(mass),
     })
   }
@@ -208,19 +195,6 @@ proof fn a_tier_adds_only_so_much(
 // This rounds down, so a force in whole newtons exceeds the result only if it exceeds the exact
 // weight, and always does then.
 fn weight_of(mass: Tonnes) -> Kilonewtons { Kilonewtons.units(mass.units * gravity.units / 100) }
-
-// A tie goes to the even newton. `Kilonewtons.from_float` does the same below 2^39 kN, but a proof
-// can't see that it gives a result.
-fn to_nearest_newton(kilonewtons: F64) -> Kilonewtons {
-  proved require 0.0 <= kilonewtons <= 1e15
-  claim never panics
-  claim result >= 0
-
-  below = (kilonewtons * 1_000.0).to_int() else panic("a query's ranges keep forces small")
-  halfway = (F64(below) + 0.5) / 1_000.0
-  rounds_up = kilonewtons > halfway or (kilonewtons == halfway and below % 2 == 1)
-  Kilonewtons.units(if rounds_up { below + 1 } else { below })
-}
 
 spec fn newtons_in_hundredths(weights: [Tonnes]) -> Int { weights.sum().units * 981 }
 
