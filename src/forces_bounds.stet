@@ -25,16 +25,20 @@ const most_on_a_tier = Force { transverse: 4.61e7, vertical: 4.61e6 }
 // The same, with room for the rounding each time that it's added to a sum.
 const most_force_per_tier = Force { transverse: 4.8e7, vertical: 4.8e6 }
 
-// 100 tiers of 4.8e7 come to 4.8e9.
+// 100 such tiers come to 4.8e9 across the deck, and 4.8e8 up from it.
 const most_shear_kn = 5.1e9
+const most_vertical_kn = 5e8
 
 // That shear, over a tier that's 1,000 m tall, is 5.1e12. The second has room for the sum's
 // rounding.
 const most_moment_on_a_tier = 5.3e12
 const most_moment_per_tier = 6e12
 
-// 100 tiers of 6e12, over half of the 2.259 m between corners, come to 5.4e14. This is also the
-// most that `to_nearest_newton` takes.
+// 100 such tiers come to 6e14.
+const most_moment = 7e14
+
+// That moment, over half of the 2.259 m between corners, is an uplift of 6.2e14. This bound is also
+// the most that `to_nearest_newton` takes.
 const most_reported_kn = 1e15
 
 spec fn Force.is_within(self, most: Force) -> Bool {
@@ -73,7 +77,7 @@ proof fn a_tier_adds_only_so_much(above: Load, count: Int, own: Force, tier_heig
   prove 0.0 <= load.shear_kn <= most_shear_kn
   prove 0.0 <= load.shear_kn * tier_height_m <= most_moment_on_a_tier
   the_sums_stay_in_bounds(above, count, own, load.shear_kn * tier_height_m)
-  prove load.force.vertical <= 5e8 and load.tipping_moment <= 7e14
+  prove load.force.vertical <= most_vertical_kn and load.tipping_moment <= most_moment
 }
 
 proof fn the_sums_stay_in_bounds(above: Load, count: Int, own: Force, own_moment: F64) {
