@@ -18,13 +18,12 @@ Rules 6, 7 and 8 don't reach across a restore from a backup, which loses what wa
 10. Any figure that's accepted bare is accepted in quotes, and gets the same reply, in a query and in a vessel.
 
 ## Other rules
-- A query with several faults is refused for the first of these: its URL, a field's range, its stack's height, its vessel, its bay and its row.
+- A query with several faults is refused for the first of these: its URL, a field that can't be read or is out of range, its stack's height, its vessel, its bay and its row.
 - A tier that's lifting doesn't by itself exceed a limit, since its twistlocks may hold it. Nor does a force that just equals its limit.
 - Forces are given to the newton, and verdicts are drawn from those figures. Racking and uplift are rounded to the nearest, the weight above is rounded down, and the corner pull is rounded up. So rules 4 and 5 are about the reported figures, which can be half a newton from the unrounded ones.
 - Tier weights are compared in order, so the same weights in another order get another answer.
 - A body of over 64 KiB gets a 413, and any quotes around its figures count towards that.
 - Going back to an older model brings back its version number and its answers.
-- If an older build fetches an answer from a model version that it doesn't know, and that answer names no vessel, it's shown without `usage`, since its limits aren't known.
 - While the disk is full, new queries and changes to vessels get a 507, and what's on file is still given.
 - An `idempotency-key` header is ignored, since repeating a query or a PUT is already safe.
 - A `vessel` or a `bay` that's null gets a 400, so a client that has lost them isn't answered for the assumed vessel.
